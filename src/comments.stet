@@ -1,0 +1,53 @@
+// Hides what's inside comments, so that no parser can mistake it for data.
+
+// Stands in for each byte inside a comment. It means nothing in DELTA.
+pub const filler: u8 = '_'
+
+// The offset of a bracket that has no partner.
+pub type Unbalanced = never_closed(Size) | never_opened(Size)
+
+// How many comments are open after this text.
+spec fn depth(text: [u8]) -> Int { text.count(b => b == '<') - text.count(b => b == '>') }
+
+// A comment's own outer brackets don't count as inside it.
+spec fn is_inside_comment(text: [u8], at: Int) -> Bool {
+  depth(text[..at]) > 0 and depth(text[..at + 1]) > 0
+}
+
+spec fn is_balanced(text: [u8]) -> Bool {
+  depth(text) == 0 and every end in 0..=text.size { depth(text[..end]) >= 0 }
+}
+
+// Returns the text with the inside of each outermost comment filled in, so `1<a/<b>>/2` becomes
+// `1<_____>/2`. An offset means the same place in both.
+pub fn mask(text: [u8]) -> List<u8> {
+  claim succeeds == is_balanced(text)
+  claim if succeeds { result.size == text.size }
+  claim if succeeds {
+    every at in 0..text.size {
+      result[at] == if is_inside_comment(text, at) { filler } else { text[at] }
+    }
+  }
+
+  var masked = List<u8>(), open = 0, opened_at: Size = 0
+  for at, byte in text {
+    was_open = open > 0
+    if byte == '<' {
+      if not was_open { opened_at = at }
+      open += 1
+    } else if byte == '>' {
+      if not was_open { fail Unbalanced.never_opened(at) }
+      open -= 1
+    }
+
+    masked.push(if was_open and open > 0 { filler } else { byte })
+  }
+
+  if open > 0 { fail Unbalanced.never_closed(opened_at) }
+  masked
+}
+
+expect mask("1<a/<b>>/2<><#>") == "1<_____>/2<><_>".bytes
+expect mask("") == "".bytes
+expect mask("a <b <c> d") fails Unbalanced.never_closed(2)
+expect mask("<a>> <") fails Unbalanced.never_opened(3)
