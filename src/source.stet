@@ -1,0 +1,155 @@
+// The input files, and the spans of them that the parsers read.
+//
+// A file's real text is private to this module. Every decision about syntax is made on the masked
+// text, and the words of a comment only leave as prose.
+import printf
+import scan
+import ./comments
+
+pub data Place { file: Text, line: Int }
+
+// A mistake in the input. It's an error if it's failed with, and a warning if it's collected.
+pub data Problem { place: Place, message: Text }
+
+pub type Source { name: Text, text: Text, masked: List<u8>, lines: scan.LineIndex }
+
+pub fn Source.new(name: Str, contents: [u8]) -> Source {
+  text = decode(name, contents).trim_prefix("\u{feff}")
+  lines = scan.LineIndex.new(text)
+  masked = comments.mask(text) catch unbalanced {
+    (at, message) = match unbalanced {
+      :never_closed(at) => (at, "this comment's '<' is never closed")
+      :never_opened(at) => (at, "this '>' doesn't close a comment")
+    }
+
+    fail Problem { place: Place { file: name, line: lines.line_at(at) }, message }
+  }
+
+  Source { name, text, masked, lines }
+}
+
+fn decode(name: Str, contents: [u8]) -> Str {
+  from contents
+
+  if contents.utf8() is some(text) { return text }
+  index = contents.split('\n').list().find_where(line => line.utf8() is none)
+    else panic("invalid UTF-8 is invalid in one of its lines")
+  fail Problem { place: Place { file: name, line: index + 1 }, message: "this line isn't UTF-8" }
+}
+
+pub fn Source.span(self) -> Span { Span { source: self, start: 0, end: @text.size } }
+
+// A part of a file, which never begins or ends inside a comment. The `eat` methods move its start.
+pub type Span { source: read Source, start: Size, end: Size }
+
+fn Span.masked(self) -> [u8] { @source.masked[@start..@end] }
+
+pub fn Span.is_empty(self) -> Bool { @start == @end }
+
+pub fn Span.peek(self, ahead: Size = 0) -> u8? { @masked().get(ahead) }
+
+pub fn Span.is_at_word_end(self) -> Bool { @peek() is not some(byte) or byte.is_space() }
+
+pub fn Span.place(self) -> Place {
+  Place { file: @source.name, line: @source.lines.line_at(@start) }
+}
+
+pub fn Span.problem(self, message: Str) -> Problem { Problem { place: @place(), message } }
+
+// Says what should have come next, and quotes the word that did.
+pub fn Span.expected(self, what: Str) -> Problem {
+  word = @source.text[@start..@end].cut_in(blanks).0.first_chars(30)
+  @problem(if word.is_empty() { "expected {what}" } else { "expected {what}, but found '{word}'" })
+}
+
+const blanks = ascii_set_where(c => c.is_space())
+
+fn Span.eat_bytes(edit self, count: Size) -> Span {
+  eaten = Span { source: @source, start: @start, end: @start + count }
+  @start += count
+  eaten
+}
+
+pub fn Span.eat(edit self, punctuation: Str) -> Bool {
+  if not @masked().starts_with(punctuation) { return false }
+  @start += punctuation.size
+  true
+}
+
+// The set mustn't have '<', or this could stop inside a comment.
+pub fn Span.eat_while(edit self, set: AsciiSet) -> Text {
+  eaten = @eat_bytes(@masked().skip(0, set))
+  @source.text[eaten.start..eaten.end]
+}
+
+pub fn Span.skip_blanks(edit self) { @start += @masked().skip(0, blanks) }
+
+// Eats any comments that come next, with the blanks before each.
+pub fn Span.eat_comments(edit self) -> Span {
+  masked = @masked()
+  var size = 0
+  while masked.get(masked.skip(size, blanks)) == '<' {
+    size += (masked[size..].find('>') else panic("a span holds whole comments")) + 1
+  }
+
+  @eat_bytes(size)
+}
+
+pub fn Span.skip_blanks_and_comments(edit self) {
+  _ = @eat_comments()
+  @skip_blanks()
+}
+
+// Eats up to the next `mark` that begins a word, or else to the end.
+pub fn Span.eat_until_mark(edit self, mark: u8) -> Span {
+  masked = @masked()
+  var size = 0
+  while size < masked.size and not (masked[size] == mark and @begins_word(size)) { size += 1 }
+  @eat_bytes(size)
+}
+
+fn Span.begins_word(self, ahead: Size) -> Bool {
+  @source.masked.get(@start + ahead - 1) is not some(before) or before.is_space() or before == '>'
+}
+
+// Eats a phrase and the slash that ends it. A slash inside a word, as in "and/or", doesn't end one.
+pub fn Span.eat_phrase(edit self, what: Str) -> Span {
+  for at, byte in @masked() {
+    if byte == '/' and (@peek(at + 1) is not some(next) or next.is_space() or next == '<') {
+      phrase = @eat_bytes(at)
+      @start += 1
+      return phrase
+    }
+  }
+
+  fail @problem("{what} has to end with '/' and then a space or a new line")
+}
+
+// What to do with the outermost comments. Those nested in them always go in parentheses.
+pub type Comments = omitted | in_parentheses | unbracketed
+
+// Returns the words on one line, without any character that a terminal would act on.
+pub fn Span.prose(self, style: Comments) -> Text {
+  var rest = self, prose = ""
+  loop {
+    plain = rest.eat_bytes(rest.masked().find_or_end('<'))
+    words = @source.text[plain.start..plain.end]
+
+    // Dropping the comment from "leaves <shape>, when dry" mustn't leave a space before the comma.
+    if plain.peek() is some(',' | ';' | ')') { prose.truncate(prose.trim_end().size) }
+    prose.add(words)
+
+    size = rest.masked().find('>') else break
+    comment = rest.eat_bytes(size + 1)
+    inside = @source.text[comment.start + 1..comment.end - 1].trim()
+    if inside.is_empty() { continue }
+    nested = inside.replace("<", "(").replace(">", ")")
+    match style {
+      :omitted => {}
+      :in_parentheses => prose.add(" ({nested})")
+      :unbracketed => prose.add(" {nested}")
+    }
+  }
+
+  printf.replace_control_chars(prose.words().list().join(" "))
+}

@@ -1,0 +1,38 @@
+fn prose_of(text: Str, style: Comments) -> Text { Source.new("f", text).span().prose(style) }
+
+fn problem_in(contents: [u8]) -> Text {
+  _ = Source.new("f", contents) catch problem { return "{problem.place.line}: {problem.message}" }
+  "none"
+}
+
+test "comments are dropped, put in parentheses or unbracketed" {
+  text = " leaves <shape <in\n outline>>, when <> dry <a><b>"
+  expect prose_of(text, :omitted) == "leaves, when dry"
+  expect prose_of(text, :in_parentheses) == "leaves (shape (in outline)), when dry (a) (b)"
+  expect prose_of(text, :unbracketed) == "leaves shape (in outline), when dry a b"
+}
+
+test "prose has no byte-order mark, line breaks or terminal escapes" {
+  expect prose_of("\u{feff}é\r\n\tb\u{1b}[2J", :omitted) == "é b\u{fffd}[2J"
+}
+
+test "a file that can't be read as DELTA text is refused, with the line" {
+  expect problem_in("a\n<b\n<c>\n") == "2: this comment's '<' is never closed"
+  expect problem_in("<a\n>\n>") == "3: this '>' doesn't close a comment"
+  expect problem_in(['a', '\n', 0xe9, '\n']) == "2: this line isn't UTF-8"
+}
+
+test "only a slash that's outside comments and ends a word ends a phrase" {
+  source = Source.new("f", "red and/or <a/ b> blue/ next/<c> last")
+  var rest = source.span()
+  expect rest.eat_phrase("it").prose(:omitted) == "red and/or blue"
+  expect rest.eat_phrase("it").prose(:omitted) == "next"
+  expect rest.eat_phrase("it") fails Problem { .. }
+}
+
+test "only a mark that's outside comments and begins a word is found" {
+  source = Source.new("f", "a#b <c #d> #e")
+  var rest = source.span()
+  expect rest.eat_until_mark('#').prose(:unbracketed) == "a#b c #d"
+  expect rest.eat("#e") and rest.is_empty()
+}
