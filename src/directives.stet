@@ -1,0 +1,88 @@
+// Splits a file into its directives, such as `*CHARACTER LIST` and the data that follows it.
+import ./source { Problem, Source, Span }
+
+// Those from `comment` on are accepted, but have no bearing on a description.
+pub table Name             | phrase: Str {
+  character_list           | "CHARACTER LIST"
+  character_types          | "CHARACTER TYPES"
+  number_of_characters     | "NUMBER OF CHARACTERS"
+  numbers_of_states        | "NUMBERS OF STATES"
+  item_descriptions        | "ITEM DESCRIPTIONS"
+  comment                  | "COMMENT"
+  show                     | "SHOW"
+  data_buffer_size         | "DATA BUFFER SIZE"
+  maximum_number_of_items  | "MAXIMUM NUMBER OF ITEMS"
+  maximum_number_of_states | "MAXIMUM NUMBER OF STATES"
+}
+
+pub data Directive { name: Name, body: Span }
+
+const capitals = ascii_set_where(c => c is 'A'..='Z')
+
+pub fn read(source: Source, edit warnings: List<Problem>) -> List<Directive> {
+  var rest = source.span(), directives = List<Directive>()
+  rest.skip_blanks_and_comments()
+  while not rest.is_empty() {
+    if not rest.eat("*") { fail rest.expected("a directive such as *CHARACTER LIST") }
+    var body = rest.eat_until_mark('*')
+    name = Name.all.first_where(name => after_phrase(body, name.phrase) is not none) else {
+      warnings.push(unsupported(body))
+      continue
+    }
+
+    body = after_phrase(body, name.phrase) else panic("the phrase just matched")
+    if name is :comment | :show and first_entry(body) is some(entry) {
+      warnings.push(entry.problem("this '#' is part of a *{name.phrase}, so it isn't read"))
+    }
+
+    directives.push(Directive { name, body })
+  }
+
+  directives
+}
+
+// As in DELTA, only the first three letters of each word count.
+fn after_phrase(take rest: Span, phrase: Str) -> Span? {
+  for word in phrase.words() {
+    rest.skip_blanks()
+    if rest.eat_while(capitals).first_bytes(3) != word.first_bytes(3) { return none }
+  }
+
+  rest
+}
+
+fn unsupported(take body: Span) -> Problem {
+  name_bytes = ascii_set_where(c => c is 'A'..='Z' | ' ')
+  start = body
+  name = body.eat_while(name_bytes)
+  if name.is_blank() {
+    fail start.expected("a directive's name in capitals after '*'")
+  }
+
+  start.problem("*{name.trim()} isn't supported, so it's skipped")
+}
+
+// Finds what looks like a character or a taxon.
+fn first_entry(take body: Span) -> Span? {
+  _ = body.eat_until_mark('#')
+  if body.is_empty() { none } else { body }
+}
+
+// Returns the parts that follow each `#` in the directives with this name.
+pub fn entries(directives: [Directive], name: Name) -> List<Span> {
+  var found = List<Span>()
+  for directive in directives {
+    if directive.name != name { continue }
+    var rest = directive.body
+    rest.skip_blanks_and_comments()
+    while not rest.is_empty() {
+      if not rest.eat("#") {
+        fail rest.expected("'#' to begin an entry of *{name.phrase}")
+      }
+
+      found.push(rest.eat_until_mark('#'))
+    }
+  }
+
+  found
+}

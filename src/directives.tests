@@ -1,0 +1,35 @@
+// Returns the directives' names and then the warnings, or else the error.
+fn outline(text: Str) -> Text {
+  source = Source.new("f", text)
+  var warnings = List<Problem>()
+  found = read(source, edit warnings) catch problem { return "error: {problem.message}" }
+  (found.map(directive => "{directive.name.name}") + warnings.map(warning => warning.message)).join(
+    "; "
+  )
+}
+
+test "names can be cut to three letters, and needn't begin a line" {
+  expect outline("*CHA LIS #1. a*b/ * ITEM\n DESCRIPTIONS *NUMBERS OF STATES *NUM OF CHA 1")
+    == "character_list; item_descriptions; numbers_of_states; number_of_characters"
+}
+
+test "a star in a comment isn't a directive" {
+  expect outline("<\n*SHOW> *CHARACTER LIST <a <b>\n*ITEM DESCRIPTIONS>") == "character_list"
+}
+
+test "data is never skipped silently" {
+  expect outline("*KEY STATES 1,1/2\n*SHOW hello")
+    == "show; *KEY STATES isn't supported, so it's skipped"
+  expect outline("*COMMENT more taxa\n# Rosa/")
+    == "comment; this '#' is part of a *COMMENT, so it isn't read"
+  expect outline("#1. a/") == "error: expected a directive such as *CHARACTER LIST, but found '#1.'"
+  expect outline("*show")
+    == "error: expected a directive's name in capitals after '*', but found 'show'"
+}
+
+test "entries come from every directive of that name, in order" {
+  source = Source.new("f", "*ITE DES <x> #a <#b> #c *CHA LIS #d *ITE DES #e")
+  var warnings = List<Problem>()
+  found = entries(read(source, edit warnings), :item_descriptions)
+  expect found.map(entry => entry.prose(:omitted)).join(" ") == "a c e"
+}
