@@ -17,7 +17,7 @@ pub table Name             | phrase: Str {
 
 pub data Directive { name: Name, body: Span }
 
-const capitals = ascii_set_where(c => c is 'A'..='Z')
+pub const capitals = ascii_set_where(c => c is 'A'..='Z')
 
 pub fn read(source: Source, edit warnings: List<Problem>) -> List<Directive> {
   var rest = source.span(), directives = List<Directive>()
@@ -85,4 +85,27 @@ pub fn entries(directives: [Directive], name: Name) -> List<Span> {
   }
 
   found
+}
+
+// Calls `eat_setting` at each word of the directives with this name, such as the `3-5,RN` of
+// `*CHARACTER TYPES`. It has to eat the whole word.
+pub fn each_setting(directives: [Directive], name: Name, eat_setting: fn(edit Span) fails Problem) {
+  for directive in directives {
+    if directive.name != name { continue }
+    var rest = directive.body
+    rest.skip_blanks_and_comments()
+    while not rest.is_empty() {
+      eat_setting(edit rest)
+      if not rest.is_at_word_end() and rest.peek() != '<' { fail rest.expected("a space") }
+      rest.skip_blanks_and_comments()
+    }
+  }
+}
+
+// Eats `3` or `3-5`, and returns all the numbers that it covers.
+pub fn eat_numbers(edit rest: Span, noun: Str, count: Int) -> List<Int> {
+  first = rest.eat_number(noun, count)
+  last = if rest.eat("-") { rest.eat_number(noun, count) } else { first }
+  if last < first { fail rest.problem("the range {first}-{last} is backward") }
+  List.filled_by(last - first + 1, offset => first + offset)
 }

@@ -76,10 +76,26 @@ pub fn Span.eat(edit self, punctuation: Str) -> Bool {
   true
 }
 
+pub fn Span.expect_mark(edit self, punctuation: Str) {
+  if not @eat(punctuation) { fail @expected("'{punctuation}'") }
+}
+
 // The set mustn't have '<', or this could stop inside a comment.
 pub fn Span.eat_while(edit self, set: AsciiSet) -> Text {
   eaten = @eat_bytes(@masked().skip(0, set))
   @source.text[eaten.start..eaten.end]
+}
+
+pub const digits = ascii_set("0123456789")
+
+// Eats the number of one of `count` things, such as characters, which are numbered from 1.
+pub fn Span.eat_number(edit self, noun: Str, count: Int) -> Int {
+  claim if succeeds { 1 <= result <= count }
+
+  written = @eat_while(digits)
+  if written.is_empty() { fail @expected("a {noun} number") }
+  if written.to_int() is some(number) and 1 <= number <= count { return number }
+  fail @problem("there's no {noun} {written} (they go from 1 to {count})")
 }
 
 pub fn Span.skip_blanks(edit self) { @start += @masked().skip(0, blanks) }
@@ -98,6 +114,12 @@ pub fn Span.eat_comments(edit self) -> Span {
 pub fn Span.skip_blanks_and_comments(edit self) {
   _ = @eat_comments()
   @skip_blanks()
+}
+
+pub fn Span.is_all_comments(self) -> Bool {
+  var rest = self
+  rest.skip_blanks_and_comments()
+  rest.is_empty()
 }
 
 // Eats up to the next `mark` that begins a word, or else to the end.
