@@ -1,0 +1,76 @@
+// Reads one attribute of a taxon, such as `4<when dry>,1-3/5<rarely>`.
+import ./characters { Character }
+import ./source { Place, Span }
+import ./values { Joiner, Term, Value, fill_ranges }
+
+pub data Attribute {
+  character: Int,
+  place: Place,
+  comment: Text,      // The one before the comma. For a text character, that's the text itself.
+  terms: List<Term>,  // With their ranges filled in. Only a text character may have none.
+}
+
+pub fn eat(edit rest: Span, characters: [Character]) -> Attribute {
+  place = rest.place()
+  character = characters[rest.eat_number("character", characters.size) - 1]
+  comments = rest.eat_comments()
+  has_values = rest.eat(",")
+  is_text = character.kind is :text and not has_values
+  var comment = comments.prose(if is_text { :unbracketed } else { :in_parentheses })
+  terms: List<Term> = if has_values {
+    fill_ranges(eat_terms(edit rest, character))
+  } else if comment.is_empty() {
+    fail rest.expected("a value for character {character.number}")
+  } else if is_text {
+    []
+  } else {
+    [Term { value: :unknown, comment: replace(edit comment, "") }]
+  }
+
+  if not rest.is_at_word_end() {
+    fail rest.expected("a space after character {character.number}'s value")
+  }
+
+  Attribute { character: character.number, place, comment, terms }
+}
+
+fn eat_terms(edit rest: Span, character: Character) -> List<Term> {
+  var terms = List<Term>(), joiner = Joiner.alternative
+  loop {
+    // V, U and - are alternatives of their own, so they can't be joined by `&` or `-`.
+    special = if joiner is :alternative { eat_special(edit rest) } else { none }
+    value = special else eat_value(edit rest, character)
+    terms.push(Term { joiner, value, comment: rest.eat_comments().prose(:in_parentheses) })
+    joiner = if rest.eat("/") {
+      :alternative
+    } else if special is none and rest.eat("&") {
+      :together
+    } else if value is :state(_) and rest.eat("-") {
+      :range
+    } else {
+      return terms
+    }
+  }
+}
+
+fn eat_special(edit rest: Span) -> Value? {
+  if rest.eat("V") { return :variable }
+  if rest.eat("U") { return :unknown }
+  is_minus_sign = rest.peek(1) is some('0'..='9' | '.')
+  if not is_minus_sign and rest.eat("-") { return :inapplicable }
+  none
+}
+
+fn eat_value(edit rest: Span, character: Character) -> Value {
+  match character.kind {
+    :multistate(states) => :state(eat_state(edit rest, character.number, states.size))
+    :integer(_) | :real(_) => fail rest.problem("numbers can't be read yet")
+    :text => fail rest.expected("text in angle brackets, as in {character.number}<text>")
+  }
+}
+
+pub fn eat_state(edit rest: Span, character: Int, count: Int) -> Int {
+  rest.eat_number("state", count) catch problem {
+    fail rest.problem("character {character}: {problem.message}")
+  }
+}

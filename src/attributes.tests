@@ -1,0 +1,63 @@
+import ./directives
+import ./source { Problem, Source }
+
+const list = "*CHA TYP 2,TE *CHA LIS #1. a/ 1. b/ 2. c/ 3. d/ 4. e/ #2. f/"
+
+// Reads an attribute, and writes it in DELTA again, or else returns the error.
+fn reread(coded: Str) -> Text {
+  list_source = Source.new("list", list)
+  item_source = Source.new("item", coded)
+  var warnings = List<Problem>(), rest = item_source.span()
+  known = characters.read(directives.read(list_source, edit warnings))
+  attribute = eat(edit rest, known) catch problem { return problem.message }
+  var text = "{attribute.character}{attribute.comment}"
+  for at, term in attribute.terms {
+    text.add(match term.joiner {
+      :alternative => if at == 0 { "," } else { "/" }
+      :together => "&"
+      :range => "-"
+    })
+
+    text.add(match term.value {
+      :state(state) => "{state}"
+      :variable => "V"
+      :unknown => "U"
+      :inapplicable => "-"
+    })
+
+    text.add(term.comment)
+  }
+
+  text
+}
+
+test "a range has the states in between, in its own direction" {
+  expect reread("1,1-4") == "1,1-2-3-4"
+  expect reread("1,4<a>-1<b>") == "1,4(a)-3-2-1(b)"
+  expect reread("1,1-3-1") == "1,1-2-3-2-1"
+  expect reread("1,1/4&2-4") == "1,1/4&2-3-4"
+  expect reread("1,1/4") == "1,1/4"
+}
+
+test "punctuation in a comment isn't data" {
+  expect reread("1<a, 2>,1<or /2 <&3 -4> 2,1> <b>/4 1,2") == "1(a, 2),1(or /2 (&3 -4) 2,1) (b)/4"
+  expect reread("2<wet/dry, #1 <*rare>>") == "2wet/dry, #1 (*rare)"
+}
+
+test "V, U and - are alternatives" {
+  expect reread("1,-/V<a>/U/1/-") == "1,-/V(a)/U/1/-"
+  expect reread("2,U") == "2,U"
+  expect reread("1<not seen>") == "1,U(not seen)"
+}
+
+test "mistakes in an attribute are refused" {
+  expect reread("3,1") == "there's no character 3 (they go from 1 to 2)"
+  expect reread("1,1-5") == "character 1: there's no state 5 (they go from 1 to 4)"
+  expect reread("1,0") == "character 1: there's no state 0 (they go from 1 to 4)"
+  expect reread("1,1/ 2") == "character 1: expected a state number"
+  expect reread("1,1-U") == "character 1: expected a state number, but found 'U'"
+  expect reread("1,V&1") == "expected a space after character 1's value, but found '&1'"
+  expect reread("1,1,2") == "expected a space after character 1's value, but found ',2'"
+  expect reread("1 2") == "expected a value for character 1"
+  expect reread("2,1") == "expected text in angle brackets, as in 2<text>, but found '1'"
+}
