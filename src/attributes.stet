@@ -1,5 +1,6 @@
 // Reads one attribute of a taxon, such as `4<when dry>,1-3/5<rarely>`.
 import ./characters { Character }
+import ./measures
 import ./source { Place, Span }
 import ./values { Joiner, Term, Value, fill_ranges }
 
@@ -64,7 +65,8 @@ fn eat_special(edit rest: Span) -> Value? {
 fn eat_value(edit rest: Span, character: Character) -> Value {
   match character.kind {
     :multistate(states) => :state(eat_state(edit rest, character.number, states.size))
-    :integer(_) | :real(_) => fail rest.problem("numbers can't be read yet")
+    :integer(_) => :measure(measures.eat(edit rest, is_whole: true))
+    :real(_) => :measure(measures.eat(edit rest, is_whole: false))
     :text => fail rest.expected("text in angle brackets, as in {character.number}<text>")
   }
 }

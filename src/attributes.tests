@@ -1,7 +1,7 @@
 import ./directives
 import ./source { Problem, Source }
 
-const list = "*CHA TYP 2,TE *CHA LIS #1. a/ 1. b/ 2. c/ 3. d/ 4. e/ #2. f/"
+const list = "*CHA TYP 2,TE 3,RN *CHA LIS #1. a/ 1. b/ 2. c/ 3. d/ 4. e/ #2. f/ #3. g/"
 
 // Reads an attribute, and writes it in DELTA again, or else returns the error.
 fn reread(coded: Str) -> Text {
@@ -20,6 +20,7 @@ fn reread(coded: Str) -> Text {
 
     text.add(match term.value {
       :state(state) => "{state}"
+      :measure(measure) => measure.text()
       :variable => "V"
       :unknown => "U"
       :inapplicable => "-"
@@ -50,8 +51,12 @@ test "V, U and - are alternatives" {
   expect reread("1<not seen>") == "1,U(not seen)"
 }
 
+test "a minus sign isn't taken for 'not applicable'" {
+  expect reread("3,-2/-/-.5-1<a>/2&4") == "3,-2/-/-.5 to 1(a)/2&4"
+}
+
 test "mistakes in an attribute are refused" {
-  expect reread("3,1") == "there's no character 3 (they go from 1 to 2)"
+  expect reread("4,1") == "there's no character 4 (they go from 1 to 3)"
   expect reread("1,1-5") == "character 1: there's no state 5 (they go from 1 to 4)"
   expect reread("1,0") == "character 1: there's no state 0 (they go from 1 to 4)"
   expect reread("1,1/ 2") == "character 1: expected a state number"
