@@ -12,13 +12,11 @@ const plants = """
 
 // Returns a line for each taxon and then for each warning, or else the error.
 fn outcome(list: Str, items_text: Str) -> Text {
-  report = describe([
-    Source.new("list", list),
-    Source.new("items", "*ITE DES " + items_text),
-  ]) catch problem {
-    return "error: {problem.message}"
-  }
-
+  files = [
+    File { name: "list", contents: list.bytes },
+    File { name: "items", contents: concat(["*ITE DES ", items_text]) },
+  ]
+  report = describe(files) catch Problem(problem) { return "error: {problem.message}" }
   lines = report.descriptions.map(description => "{description.name}: {description.paragraph}")
   (lines + report.warnings.map(warning => "{warning.place.line}: {warning.message}")).join("\n")
 }

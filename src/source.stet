@@ -11,7 +11,7 @@ pub data Place { file: Text, line: Int }
 // A mistake in the input. It's an error if it's failed with, and a warning if it's collected.
 pub data Problem { place: Place, message: Text }
 
-pub type Source { name: Text, text: Text, masked: List<u8>, lines: scan.LineIndex }
+pub type Source { name: Text, text: Str, masked: List<u8>, lines: scan.LineIndex }
 
 pub fn Source.new(name: Str, contents: [u8]) -> Source {
   text = decode(name, contents).trim_prefix("\u{feff}")
