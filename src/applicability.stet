@@ -1,0 +1,120 @@
+// Decides which characters don't apply to a taxon.
+import ./attributes { Attribute }
+import ./values { Term, names_state }
+
+// There's one rule for each pair of characters, with all that the directives say about that pair.
+pub data Rule {
+  controller: Int,
+  state_count: Size,     // The controller's.
+  ruling_out: Set<Int>,  // Its states that rule the dependent out.
+  dependent: Int,
+}
+
+pub type Attributes = Map<Int, Attribute>  // By their characters' numbers.
+
+// A character that's missing, unknown or variable may have any state, and `-` isn't a state.
+spec fn may_have(known: Attributes, character: Int, state: Int) -> Bool {
+  attribute = known.get(character) else return true
+  names_state(attribute.terms, state)
+    or any term in attribute.terms { term.value is :unknown | :variable }
+}
+
+spec fn may_be_allowed(rule: Rule, known: Attributes) -> Bool {
+  any state in 1..=rule.state_count {
+    may_have(known, rule.controller, state) and not rule.ruling_out.has(state)
+  }
+}
+
+// A taxon has no state of a controller that's ruled out itself, whatever was coded for it.
+spec fn takes_effect(rule: Rule, known: Attributes, omitted: Map<Int, Int>) -> Bool {
+  omitted.has(rule.controller) or not may_be_allowed(rule, known)
+}
+
+// Returns each character that's ruled out, with a controller that does it. The rules may be in any
+// order, but it takes only two passes if each comes after those that control its controller.
+pub fn ruled_out(rules: [Rule], known: Attributes) -> Map<Int, Int> {
+  // A character is omitted only if all that its controller may be rules it out, and then it is.
+  claim every dependent, controller in result {
+    any rule in rules {
+      rule.dependent == dependent
+        and rule.controller == controller
+        and takes_effect(rule, known, result)
+    }
+  }
+
+  claim every rule in rules {
+    if takes_effect(rule, known, result) { result.has(rule.dependent) }
+  }
+
+  // Mere ignorance never costs a taxon a character, unless a rule leaves no state that allows it.
+  claim if every rule in rules {
+    not known.has(rule.controller)
+      and any state in 1..=rule.state_count { not rule.ruling_out.has(state) }
+  } {
+    result.is_empty()
+  }
+
+  var omitted = Map<Int, Int>()
+  loop {
+    var has_grown = false
+    for rule in rules {
+      if omitted.has(rule.dependent) { continue }
+      if omitted.has(rule.controller) or not has_allowing_state(rule, known) {
+        omitted[rule.dependent] = rule.controller
+        has_grown = true
+      }
+    }
+
+    if not has_grown { return omitted }
+  }
+}
+
+fn has_allowing_state(rule: Rule, known: Attributes) -> Bool {
+  claim result == may_be_allowed(rule, known)
+
+  for state in 1..rule.state_count + 1 {
+    if rule.ruling_out.has(state) { continue }
+    attribute = known.get(rule.controller) else return true
+    if attribute.terms.any(term => admits(term, state)) { return true }
+  }
+
+  false
+}
+
+fn admits(term: Term, state: Int) -> Bool {
+  match term.value {
+    :state(named) => named == state
+    :unknown | :variable => true
+    :inapplicable | :measure(_) => false
+  }
+}
+
+pub data Selection {
+  shown: List<Attribute>,         // In the character list's order.
+  contradicted: List<Attribute>,  // Those that were coded although they're ruled out.
+}
+
+pub fn select(known: [Attribute], omitted: Map<Int, Int>) -> Selection {
+  claim every attribute in known {
+    result.shown.has(attribute) == not omitted.has(attribute.character)
+  }
+
+  // Nothing that was coded vanishes without a warning, except a `-`, which the omission agrees
+  // with.
+  claim every attribute in known {
+    result.shown.has(attribute)
+      or result.contradicted.has(attribute)
+      or (attribute.terms.size == 1 and attribute.terms[0].value is :inapplicable)
+  }
+
+  claim every attribute in result.contradicted { omitted.has(attribute.character) }
+
+  in_order = known.sorted_by(attribute => attribute.character)
+  Selection {
+    shown: in_order.filter(attribute => not omitted.has(attribute.character)),
+    contradicted: in_order.filter(attribute => {
+      omitted.has(attribute.character)
+        and attribute.terms is not [Term { value: :inapplicable, .. }]
+    }),
+  }
+}
