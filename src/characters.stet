@@ -9,6 +9,9 @@ pub data Character {
   kind: Kind,
 }
 
+// How a message names it.
+pub fn Character.title(self) -> Text { "character {@number} '{@full_feature}'" }
+
 pub type Kind = multistate(states: List<Text>) | integer(units: Text) | real(units: Text) | text
 
 type Type = multistate | integer | real | text

@@ -7,6 +7,9 @@ pub table Name             | phrase: Str {
   character_types          | "CHARACTER TYPES"
   number_of_characters     | "NUMBER OF CHARACTERS"
   numbers_of_states        | "NUMBERS OF STATES"
+  dependent_characters     | "DEPENDENT CHARACTERS"
+  inapplicable_characters  | "INAPPLICABLE CHARACTERS"
+  applicable_characters    | "APPLICABLE CHARACTERS"
   item_descriptions        | "ITEM DESCRIPTIONS"
   comment                  | "COMMENT"
   show                     | "SHOW"

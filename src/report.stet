@@ -1,7 +1,9 @@
 // Turns DELTA files into descriptions and warnings. It uses no ports.
-import ./characters
+import ./applicability { Rule }
+import ./characters { Character }
+import ./dependencies
 import ./directives { Directive }
-import ./items
+import ./items { Taxon }
 import ./sentences
 import ./source { Problem, Source }
 
@@ -23,14 +25,31 @@ pub fn describe(files: [File]) -> Report {
   for source in sources { all.append(directives.read(source, edit warnings)) }
   if directives.entries(all, :character_list).is_empty() { fail Missing.characters }
   list = characters.read(all)
+  rules = dependencies.read(all, list)
 
   var descriptions = List<Description>()
   for entry in directives.entries(all, :item_descriptions) {
-    taxon = items.read(entry, list)
-    shown = taxon.attributes.values().sorted_by(attribute => attribute.character)
-    descriptions.push(Description { name: taxon.name, paragraph: sentences.paragraph(shown, list) })
+    descriptions.push(describe_taxon(items.read(entry, list), list, rules, edit warnings))
   }
 
   if descriptions.is_empty() { fail Missing.taxa }
   Report { descriptions, warnings }
+}
+
+fn describe_taxon(
+  taxon: Taxon,
+  list: [Character],
+  rules: [Rule],
+  edit warnings: List<Problem>,
+) -> Description {
+  omitted = applicability.ruled_out(rules, taxon.attributes)
+  selection = applicability.select(taxon.attributes.values(), omitted)
+  for attribute in selection.contradicted {
+    controller = omitted.get(attribute.character) else panic("what's contradicted is omitted")
+    message = "{taxon.name}: omitted {list[attribute.character - 1].title()}, which is coded but "
+      + "is ruled out by {list[controller - 1].title()}"
+    warnings.push(Problem { place: attribute.place, message })
+  }
+
+  Description { name: taxon.name, paragraph: sentences.paragraph(selection.shown, list) }
 }

@@ -55,3 +55,58 @@ test "a number with a bare unit says what was measured" {
     "#A/ 1,9 2,3",
   ) == "A: Pod (length) 9 mm. Pod (width) 3 mm."
 }
+
+const insects = """
+  *CHARACTER LIST
+  #1. wings/ 1. absent/ 2. small/ 3. vestigial/
+  #2. spots/ 1. absent/ 2. present/
+  #3. dots/ 1. red/ 2. black/
+
+  """
+
+const spots_warning =
+  "1: A: omitted character 2 'spots', which is coded but is ruled out by character 1 'wings'"
+
+test "a character is omitted, with a warning, when every possible state rules it out" {
+  rules = each(
+    "*DEP CHA 1,1/3:2",
+    "*INA CHA 1,1:2 1,3:2",
+    "*APP CHA 1,2:2",
+    "*APP CHA 1,1-2:2 *DEP CHA 1,1:2",
+  )
+  expect outcome(insects + rules, "#A/ 1,1 2,2") == "A: Wings absent.\n{spots_warning}"
+  expect outcome(insects + rules, "#A/ 2,2 1,1/3")
+    == "A: Wings absent or vestigial.\n{spots_warning}"
+  expect outcome(insects + rules, "#A/ 1,1<or /2> 2,2")
+    == "A: Wings absent (or /2).\n{spots_warning}"
+  expect outcome(insects + rules, "#A/ 1,1 2,-") == "A: Wings absent."
+  expect outcome(insects + rules, "#A/ 1,1") == "A: Wings absent."
+}
+
+test "a character is kept if any possible state allows it, even in the middle of a range" {
+  wings = each("1,1-3", "1,3-1", "1,1/2", "1,1&2", "1,V", "1,U", "1,1/U", "1<lost>", "1,2/-", "")
+  expect outcome(insects + "*DEP CHA 1,1/3:2", "#A/ {wings} 2,2").ends_with(" Spots present.")
+}
+
+test "applicable states add up" {
+  expect outcome(insects + "*APP CHA 1,2:2 1,3:2", "#A/ 1,3 2,2")
+    == "A: Wings vestigial. Spots present."
+}
+
+test "what depends on an omitted character is omitted too" {
+  expect outcome(insects + "*DEP CHA 2,1:3 1,1:2", "#A/ 1,1 2,2\n3,1")
+    == "A: Wings absent.\n{spots_warning}\n"
+      + "2: A: omitted character 3 'dots', which is coded but is ruled out by character 2 'spots'"
+}
+
+test "mistakes in a rule are refused" {
+  expect outcome(insects + "*DEP CHA 1,1:2 2,1:3 3,1:1", "#A/")
+    == "error: characters depend on each other in a circle: 1 on 3 on 2 on 1"
+  expect outcome(insects + "*DEP CHA 1,1:1-3", "#A/")
+    == "error: characters depend on each other in a circle: 1 on 1"
+  expect outcome(insects + "*DEP CHA 1,4:2", "#A/")
+    == "error: there's no state 4 (they go from 1 to 3)"
+  expect outcome(insects + "*DEP CHA 1,1", "#A/") == "error: expected ':'"
+  expect outcome(plants + " *DEP CHA 3,1:2", "#A/")
+    == "error: character 3 has no states, so it can't control others"
+}
