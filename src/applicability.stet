@@ -104,6 +104,7 @@ pub fn select(known: [Attribute], omitted: Map<Int, Int>) -> Selection {
   claim every attribute in known {
     result.shown.has(attribute)
       or result.contradicted.has(attribute)
+      or attribute.is_assumed
       or (attribute.terms.size == 1 and attribute.terms[0].value is :inapplicable)
   }
 
@@ -114,6 +115,7 @@ pub fn select(known: [Attribute], omitted: Map<Int, Int>) -> Selection {
     shown: in_order.filter(attribute => not omitted.has(attribute.character)),
     contradicted: in_order.filter(attribute => {
       omitted.has(attribute.character)
+        and not attribute.is_assumed
         and attribute.terms is not [Term { value: :inapplicable, .. }]
     }),
   }

@@ -7,8 +7,9 @@ import ./values { Joiner, Term, Value, fill_ranges }
 pub data Attribute {
   character: Int,
   place: Place,
-  comment: Text,      // The one before the comma. For a text character, that's the text itself.
+  comment: Text,  // The one before the comma. For a text character, that's the text itself.
   terms: List<Term>,  // With their ranges filled in. Only a text character may have none.
+  is_assumed: Bool = false,  // The item doesn't code it itself.
 }
 
 pub fn eat(edit rest: Span, characters: [Character]) -> Attribute {
@@ -20,6 +21,8 @@ pub fn eat(edit rest: Span, characters: [Character]) -> Attribute {
   var comment = comments.prose(if is_text { :unbracketed } else { :in_parentheses })
   terms: List<Term> = if has_values {
     fill_ranges(eat_terms(edit rest, character))
+  } else if character.state_if_bare is some(state) {
+    [Term { value: :state(state), comment: replace(edit comment, "") }]
   } else if comment.is_empty() {
     fail rest.expected("a value for character {character.number}")
   } else if is_text {
@@ -64,15 +67,9 @@ fn eat_special(edit rest: Span) -> Value? {
 
 fn eat_value(edit rest: Span, character: Character) -> Value {
   match character.kind {
-    :multistate(states) => :state(eat_state(edit rest, character.number, states.size))
+    :multistate(_) => :state(character.eat_state(edit rest))
     :integer(_) => :measure(measures.eat(edit rest, is_whole: true))
     :real(_) => :measure(measures.eat(edit rest, is_whole: false))
     :text => fail rest.expected("text in angle brackets, as in {character.number}<text>")
-  }
-}
-
-pub fn eat_state(edit rest: Span, character: Int, count: Int) -> Int {
-  rest.eat_number("state", count) catch problem {
-    fail rest.problem("character {character}: {problem.message}")
   }
 }

@@ -7,6 +7,8 @@ pub data Character {
   feature: Text,       // Without comments, as in "petals". It may be empty.
   full_feature: Text,  // With them, as in "petals (color)".
   kind: Kind,
+  state_if_missing: Int? = none,  // The implicit value, for an item that doesn't mention it.
+  state_if_bare: Int? = none,     // For an item that gives its number and no value.
 }
 
 // How a message names it.
@@ -35,6 +37,7 @@ pub fn read(all: [Directive]) -> List<Character> {
   }
 
   check_counts(all, characters)
+  read_implicit_values(all, edit characters)
   characters
 }
 
@@ -105,6 +108,28 @@ fn eat_states(edit rest: Span, number: Int) -> List<Text> {
 fn eat_units(edit rest: Span, number: Int) -> Text {
   if rest.is_all_comments() { return "" }
   rest.eat_phrase("the unit of character {number}").prose(:omitted)
+}
+
+// Reads settings such as `3-5,1` and `7,1:2`, where 2 is the state if the character is bare.
+fn read_implicit_values(all: [Directive], edit characters: List<Character>) {
+  each_setting(all, :implicit_values, (edit rest) => {
+    numbers = eat_numbers(edit rest, "character", characters.size)
+    rest.expect_mark(",")
+    states_start = rest
+    for number in numbers {
+      edit character = characters[number - 1]
+      rest = states_start
+      character.state_if_missing = character.eat_state(edit rest)
+      character.state_if_bare = if rest.eat(":") { character.eat_state(edit rest) } else { none }
+    }
+  })
+}
+
+pub fn Character.eat_state(self, edit rest: Span) -> Int {
+  :multistate(states) = @kind else fail rest.problem("character {@number} has no states")
+  rest.eat_number("state", states.size) catch problem {
+    fail rest.problem("character {@number}: {problem.message}")
+  }
 }
 
 // Declared counts are optional, but they catch a missing slash that has run two states together.

@@ -7,6 +7,7 @@ pub table Name             | phrase: Str {
   character_types          | "CHARACTER TYPES"
   number_of_characters     | "NUMBER OF CHARACTERS"
   numbers_of_states        | "NUMBERS OF STATES"
+  implicit_values          | "IMPLICIT VALUES"
   dependent_characters     | "DEPENDENT CHARACTERS"
   inapplicable_characters  | "INAPPLICABLE CHARACTERS"
   applicable_characters    | "APPLICABLE CHARACTERS"

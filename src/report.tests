@@ -110,3 +110,15 @@ test "mistakes in a rule are refused" {
   expect outcome(plants + " *DEP CHA 3,1:2", "#A/")
     == "error: character 3 has no states, so it can't control others"
 }
+
+test "implicit values are described, and control other characters" {
+  list = insects + "*IMPLICIT VALUES 1,1:2 2-3,2 *DEP CHA 1,1:2-3"
+  expect outcome(list, "#A/") == "A: Wings absent."
+  expect outcome(list, "#A/ 2,1") == "A: Wings absent.\n{spots_warning}"
+  expect outcome(list, "#A/ 1<in males> 3,1")
+    == "A: Wings small (in males). Spots present. Dots red."
+  expect outcome(list, "#A/ 1,U") == "A: Wings unknown. Spots present. Dots black."
+  expect outcome(insects + "*IMP VAL 1-2,3", "#A/")
+    == "error: character 2: there's no state 3 (they go from 1 to 2)"
+  expect outcome(plants + " *IMP VAL 3,1", "#A/") == "error: character 3 has no states"
+}
