@@ -27,9 +27,11 @@ pub fn describe(files: [File]) -> Report {
   list = characters.read(all)
   rules = dependencies.read(all, list)
 
-  var descriptions = List<Description>()
+  var descriptions = List<Description>(), main_taxon: Taxon? = none
   for entry in directives.entries(all, :item_descriptions) {
-    descriptions.push(describe_taxon(items.read(entry, list), list, rules, edit warnings))
+    taxon = items.read(entry, list, main_taxon)
+    descriptions.push(describe_taxon(taxon, list, rules, edit warnings))
+    if not taxon.is_variant { main_taxon = taxon }
   }
 
   if descriptions.is_empty() { fail Missing.taxa }

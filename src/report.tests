@@ -122,3 +122,14 @@ test "implicit values are described, and control other characters" {
     == "error: character 2: there's no state 3 (they go from 1 to 2)"
   expect outcome(plants + " *IMP VAL 3,1", "#A/") == "error: character 3 has no states"
 }
+
+test "a variant inherits from its main item, and not from another variant" {
+  expect outcome(insects + "*DEP CHA 1,1:2 *IMP VAL 2,1", "#A/ 1,2 2,2 #+B/ 1,1 #+ C/ 3,1 #D/")
+    == """
+      A: Wings small. Spots present.
+      B: Wings absent.
+      C: Wings small. Spots present. Dots red.
+      D: Spots absent.
+      """
+  expect outcome(insects, "#+B/") == "error: the variant B has to follow a main item"
+}
