@@ -1,0 +1,32 @@
+#!/bin/sh
+# Runs the built program on data that's larger and deeper than any real data set.
+set -eu
+
+# 5,000 taxa with 200 of 1,000 characters each. Every character controls the one before it.
+awk 'BEGIN {
+  print "*DEPENDENT CHARACTERS"
+  for (c = 2; c <= 1000; c++) print c ",1/3:" c - 1
+  print "*CHARACTER LIST"
+  for (c = 1; c <= 1000; c++) print "#" c ". part" c "/ 1. none/ 2. small/ 3. lost/"
+  print "*ITEM DESCRIPTIONS"
+  for (t = 1; t <= 5000; t++) {
+    printf "# Taxon %d/ 1000,%s", t, t == 5000 ? "1" : "2"
+    for (c = 1; c < 200; c++) printf " %d,1-3<a/b>", c
+    print ""
+  }
+}' > many
+"$PROGRAM" --width 0 many > out 2> err
+test "$(grep -c 'Part199 none to small to lost (a/b). Part1000 small.$' out)" = 4999
+test "$(tail -n 1 out)" = '  Part1000 none.'
+test "$(grep -c 'warning: Taxon 5000: omitted' err)" = 199
+
+# A comment that's nested a million deep, and then 200,000 comments in a row.
+awk 'BEGIN {
+  printf "*CHARACTER LIST #1. wings/ 1. red/ 2. blue/ *ITEM DESCRIPTIONS # Deep/ 1,1"
+  for (i = 0; i < 1000000; i++) printf "</"
+  for (i = 0; i < 1000000; i++) printf "2>"
+  for (i = 0; i < 200000; i++) printf " <,2>"
+}' > deep
+"$PROGRAM" deep > out
+grep -q 'Wings red' out
+test "$(grep -c blue out)" = 0
