@@ -58,3 +58,8 @@ test "specifications have to agree with the list" {
   expect error_in(list + "*CHA TYP 1-99999999999999999999,UM")
     == "2: there's no character 99999999999999999999 (they go from 1 to 2)"
 }
+
+test "signs for less and more aren't taken for a comment" {
+  expect error_in("*CHA LIS #1. leaves/\n1. <5 mm/\n2. >5 mm/")
+    == "2: '<' and '>' mark a comment, so write 'less than' and 'more than' in words"
+}

@@ -137,6 +137,11 @@ fn Span.begins_word(self, ahead: Size) -> Bool {
 // Eats a phrase and the slash that ends it. A slash inside a word, as in "and/or", doesn't end one.
 pub fn Span.eat_phrase(edit self, what: Str) -> Span {
   for at, byte in @masked() {
+    // Otherwise the states "1. <5 mm/ 2. >5 mm/" would quietly become one, "5 mm".
+    if byte == '>' and @peek(at + 1) is some('0'..='9' | '=') {
+      fail @problem("'<' and '>' mark a comment, so write 'less than' and 'more than' in words")
+    }
+
     if byte == '/' and (@peek(at + 1) is not some(next) or next.is_space() or next == '<') {
       phrase = @eat_bytes(at)
       @start += 1
