@@ -6,7 +6,7 @@
 - **What if the controlling character doesn't apply itself,** because it's ruled out or coded `-`?
   The taxon then has none of its states, so none allows the dependent character, and that's omitted
   too. No wings rules out wing spots, and so the color of the spots.
-- **Is `U` (unknown) "coded anyway"?** Here it is, and gets the warning. A plain `-` (not
+- **Is `U` (unknown) "coded anyway"?** Here it is, and gets the warning. A lone `-` (not
   applicable) agrees with the rule, and gets none.
 
 ## Rules that must always hold
@@ -17,3 +17,24 @@
 4. Whatever I coded is either in the description or named in a warning.
 5. My numbers are printed as I wrote them, and never rounded.
 6. A mistake in my files is reported with its file and line, and no description is printed from them.
+
+## Other rules
+- Characters are described in the list's order, and neighbors with the same subject share a sentence.
+- An item's comments are printed in parentheses, and so are comments nested in any printed comment.
+  A comment in a taxon's name is taken for its author, and printed without them.
+- A feature's comment is left out, unless the sentence would be unclear without it: for text, `V`,
+  `U`, `-`, or a number whose unit is one word or none. A state's or a unit's comment is left out.
+  A feature or a state that's only a comment is printed as that comment.
+- A character that isn't coded isn't mentioned. One that's coded with only a comment is unknown,
+  unless it's text or has an implicit value for that case.
+- Implicit and inherited values are printed like coded ones, but get no warning if they're ruled out.
+- Rules about the same two characters add up. Each controller is judged by itself, so a character
+  that only a combination of controllers would rule out is kept.
+- A range of states may run downward, as in `3-1`. Numbers have to go from low to high.
+- Characters and states have to be numbered 1, 2, 3 and so on.
+- These are errors too: a character that's coded twice in an item, a fraction for an integer
+  character, rules that depend on each other in a circle, and data with no characters or no taxa.
+- A slash ends a name, a feature, a state or a unit only before a blank, a comment or the end, so
+  "and/or" is ordinary text. `#` and `*` have their meaning only at the start of a word.
+- A `#` inside `*COMMENT` or `*SHOW` gets a warning, since it may be a taxon that was meant to be read.
+- Control characters in the data are printed as U+FFFD.
