@@ -1,7 +1,7 @@
 // The items: each taxon's name, and the values that are known for it.
 import ./attributes { Attribute }
 import ./characters { Character }
-import ./source { Place, Span }
+import ./source { Place, Problem, Span }
 import ./values { Term }
 
 pub data Taxon {
@@ -18,11 +18,11 @@ pub fn read(take rest: Span, characters: [Character], main: Taxon?) -> Taxon {
 
   // A comment in a name is its author, and parentheses would change what that means.
   name = rest.eat_phrase("a taxon's name").prose(:unbracketed)
-  if name.is_empty() { fail rest.problem("this taxon has no name") }
+  if name.is_empty() { fail Problem { place, message: "this taxon has no name" } }
 
   var taxon = Taxon { name, is_variant, attributes: Map() }
   if is_variant and main is none {
-    fail rest.problem("the variant {name} has to follow a main item")
+    fail Problem { place, message: "the variant {name} has to follow a main item" }
   }
 
   taxon.eat_attributes(edit rest, characters)
@@ -36,7 +36,8 @@ fn Taxon.eat_attributes(edit self, edit rest: Span, characters: [Character]) {
   while not rest.is_empty() {
     attribute = attributes.eat(edit rest, characters)
     if @attributes.has(attribute.character) {
-      fail rest.problem("character {attribute.character} is coded twice for {@name}")
+      message = "character {attribute.character} is coded twice for {@name}"
+      fail Problem { place: attribute.place, message }
     }
 
     @attributes[attribute.character] = attribute

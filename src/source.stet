@@ -139,6 +139,7 @@ pub fn Span.eat_phrase(edit self, what: Str) -> Span {
   for at, byte in @masked() {
     // Otherwise the states "1. <5 mm/ 2. >5 mm/" would quietly become one, "5 mm".
     if byte == '>' and @peek(at + 1) is some('0'..='9' | '=') {
+      _ = @eat_bytes(@masked()[..at].find_last('<') else panic("a span holds whole comments"))
       fail @problem("'<' and '>' mark a comment, so write 'less than' and 'more than' in words")
     }
 
@@ -149,6 +150,8 @@ pub fn Span.eat_phrase(edit self, what: Str) -> Span {
     }
   }
 
+  // The phrase's first word may be some lines below what came before it.
+  if not @is_all_comments() { @skip_blanks_and_comments() }
   fail @problem("{what} has to end with '/' and then a space or a new line")
 }
 
