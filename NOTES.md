@@ -36,5 +36,6 @@
   character, rules that depend on each other in a circle, and data with no characters or no taxa.
 - A slash ends a name, a feature, a state or a unit only before a blank, a comment or the end, so
   "and/or" is ordinary text. `#` and `*` have their meaning only at the start of a word.
-- A `#` inside `*COMMENT` or `*SHOW` gets a warning, since it may be a taxon that was meant to be read.
+- A `#` inside an ignored directive, such as `*COMMENT`, gets a warning, since it may be a taxon that
+  was meant to be read.
 - Control characters in the data are printed as U+FFFD.

@@ -1,22 +1,22 @@
 // Splits a file into its directives, such as `*CHARACTER LIST` and the data that follows it.
 import ./source { Problem, Source, Span }
 
-// Those from `comment` on are accepted, but have no bearing on a description.
-pub table Name             | phrase: Str {
-  character_list           | "CHARACTER LIST"
-  character_types          | "CHARACTER TYPES"
-  number_of_characters     | "NUMBER OF CHARACTERS"
-  numbers_of_states        | "NUMBERS OF STATES"
-  implicit_values          | "IMPLICIT VALUES"
-  dependent_characters     | "DEPENDENT CHARACTERS"
-  inapplicable_characters  | "INAPPLICABLE CHARACTERS"
-  applicable_characters    | "APPLICABLE CHARACTERS"
-  item_descriptions        | "ITEM DESCRIPTIONS"
-  comment                  | "COMMENT"
-  show                     | "SHOW"
-  data_buffer_size         | "DATA BUFFER SIZE"
-  maximum_number_of_items  | "MAXIMUM NUMBER OF ITEMS"
-  maximum_number_of_states | "MAXIMUM NUMBER OF STATES"
+// An ignored directive is accepted, but has no bearing on a description.
+pub table Name             | phrase: Str                | is_ignored: Bool {
+  character_list           | "CHARACTER LIST"           | false
+  character_types          | "CHARACTER TYPES"          | false
+  number_of_characters     | "NUMBER OF CHARACTERS"     | false
+  numbers_of_states        | "NUMBERS OF STATES"        | false
+  implicit_values          | "IMPLICIT VALUES"          | false
+  dependent_characters     | "DEPENDENT CHARACTERS"     | false
+  inapplicable_characters  | "INAPPLICABLE CHARACTERS"  | false
+  applicable_characters    | "APPLICABLE CHARACTERS"    | false
+  item_descriptions        | "ITEM DESCRIPTIONS"        | false
+  comment                  | "COMMENT"                  | true
+  show                     | "SHOW"                     | true
+  data_buffer_size         | "DATA BUFFER SIZE"         | true
+  maximum_number_of_items  | "MAXIMUM NUMBER OF ITEMS"  | true
+  maximum_number_of_states | "MAXIMUM NUMBER OF STATES" | true
 }
 
 pub data Directive { name: Name, body: Span }
@@ -35,7 +35,7 @@ pub fn read(source: Source, edit warnings: List<Problem>) -> List<Directive> {
     }
 
     body = after_phrase(body, name.phrase) else panic("the phrase just matched")
-    if name is :comment | :show and first_entry(body) is some(entry) {
+    if name.is_ignored and first_entry(body) is some(entry) {
       warnings.push(entry.problem("this '#' is part of a *{name.phrase}, so it isn't read"))
     }
 

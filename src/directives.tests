@@ -33,3 +33,9 @@ test "entries come from every directive of that name, in order" {
   found = entries(read(source, edit warnings), :item_descriptions)
   expect found.map(entry => entry.prose(:omitted)).join(" ") == "a c e"
 }
+
+test "a taxon that follows any ignored directive gets a warning" {
+  phrase = each("DATA BUFFER SIZE", "MAXIMUM NUMBER OF ITEMS", "MAXIMUM NUMBER OF STATES")
+  expect outline("*{phrase} 20\n# Rosa/")
+    .ends_with("; this '#' is part of a *{phrase}, so it isn't read")
+}
