@@ -26,6 +26,17 @@ fn print_problem(severity: Str, problem: Problem) {
 }
 
 fn main() -> u8 {
+  // No description is printed until all of the files have been read, and found to have no mistake.
+  claim never uses Stdout except [io.with_stdout, cli.read, cli.report]
+  claim before io.with_stdout(_) { report.describe returned _ }
+
+  // A mistake is followed by a message, and the exit code says so.
+  claim if succeeds {
+    after report.describe(_) failed _ { io.print_error called }
+  }
+
+  claim if succeeds { report.describe never failed or result == 1 }
+
   options = cli.read<Options>("delta") catch e { return cli.report(e) }
   found = read_report(options.files) catch e {
     match e {

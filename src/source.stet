@@ -3,19 +3,25 @@
 // A file's real text is private to this module. Every decision about syntax is made on the masked
 // text, and the words of a comment only leave as prose.
 import printf
-import scan
 import ./comments
+import ./lines { Lines, line_of }
 
 pub data Place { file: Text, line: Int }
 
 // A mistake in the input. It's an error if it's failed with, and a warning if it's collected.
 pub data Problem { place: Place, message: Text }
 
-pub type Source { name: Text, text: Str, masked: List<u8>, lines: scan.LineIndex }
+pub type Source { name: Text, text: Str, masked: List<u8>, lines: Lines }
+  claim @lines.text == @text.bytes
 
 pub fn Source.new(name: Str, contents: [u8]) -> Source {
+  claim if succeeds { result.name == name }
+  claim if succeeds {
+    contents == result.text.bytes or contents == "\u{feff}".bytes + result.text.bytes
+  }
+
   text = decode(name, contents).trim_prefix("\u{feff}")
-  lines = scan.LineIndex.new(text)
+  lines = Lines.new(text)
   masked = comments.mask(text) catch unbalanced {
     (at, message) = match unbalanced {
       :never_closed(at) => (at, "this comment's '<' is never closed")
@@ -41,6 +47,7 @@ pub fn Source.span(self) -> Span { Span { source: self, start: 0, end: @text.siz
 
 // A part of a file, which never begins or ends inside a comment. The `eat` methods move its start.
 pub type Span { source: read Source, start: Size, end: Size }
+  claim @start <= @end <= @source.text.size
 
 fn Span.masked(self) -> [u8] { @source.masked[@start..@end] }
 
@@ -51,6 +58,8 @@ pub fn Span.peek(self, ahead: Size = 0) -> u8? { @masked().get(ahead) }
 pub fn Span.is_at_word_end(self) -> Bool { @peek() is not some(byte) or byte.is_space() }
 
 pub fn Span.place(self) -> Place {
+  claim result.file == @source.name and result.line == line_of(@source.text, @start)
+
   Place { file: @source.name, line: @source.lines.line_at(@start) }
 }
 
@@ -65,6 +74,8 @@ pub fn Span.expected(self, what: Str) -> Problem {
 const blanks = ascii_set_where(c => c.is_space())
 
 fn Span.eat_bytes(edit self, count: Size) -> Span {
+  require count <= @end - @start
+
   eaten = Span { source: @source, start: @start, end: @start + count }
   @start += count
   eaten

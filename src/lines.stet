@@ -1,0 +1,40 @@
+// Finds the line that a byte of a file is on, without counting from the top each time.
+
+// Lines are counted from 1, and each ends with a line feed.
+pub spec fn line_of(text: [u8], at: Int) -> Int { 1 + text[..at].count(byte => byte == '\n') }
+
+pub type Lines { pub readonly text: [u8], feeds: List<Size> }
+  claim @feeds.size == line_of(@text, @text.size) - 1
+  // The feeds that come before a byte are the first in the list, one for each earlier line.
+  claim every at in 0..=@text.size {
+    every index, feed in @feeds { (feed < at) == (index < line_of(@text, at) - 1) }
+  }
+
+pub fn Lines.new(text: [u8]) -> Lines {
+  claim result.text == text
+
+  var feeds = List<Size>()
+  for offset, byte in text {
+    invariant feeds.size == line_of(text, offset) - 1
+    invariant every feed in feeds { feed < offset }
+    invariant every at in 0..=offset { line_of(text, at) - 1 <= feeds.size }
+    invariant every at in 0..=offset {
+      every index, feed in feeds { (feed < at) == (index < line_of(text, at) - 1) }
+    }
+
+    if byte == '\n' { feeds.push(offset) }
+  }
+
+  Lines { text, feeds }
+}
+
+pub fn Lines.line_at(self, at: Size) -> Int {
+  claim if at <= @text.size { result == line_of(@text, at) }
+
+  1 + @feeds.partition_point(feed => feed < at)
+}
+
+test "a line feed belongs to the line that it ends" {
+  lines = Lines.new("a\r\n\nb")
+  expect List.filled_by(6, at => lines.line_at(at)) == [1, 1, 1, 2, 3, 3]
+}
