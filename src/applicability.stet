@@ -94,6 +94,16 @@ pub data Selection {
   contradicted: List<Attribute>,  // Those that were coded although they're ruled out.
 }
 
+// Whether the item itself gives a value for the character, other than a lone `-`.
+pub spec fn is_coded(attribute: Attribute) -> Bool {
+  not attribute.is_assumed
+    and not (attribute.terms.size == 1 and attribute.terms[0].value is :inapplicable)
+}
+
+pub spec fn is_in_order(attributes: [Attribute]) -> Bool {
+  every at in 1..attributes.size { attributes[at - 1].character <= attributes[at].character }
+}
+
 pub fn select(known: [Attribute], omitted: Map<Int, Int>) -> Selection {
   claim every attribute in known {
     result.shown.has(attribute) == not omitted.has(attribute.character)
@@ -109,6 +119,17 @@ pub fn select(known: [Attribute], omitted: Map<Int, Int>) -> Selection {
   }
 
   claim every attribute in result.contradicted { omitted.has(attribute.character) }
+
+  // Nothing is added or repeated, and a value that's only implicit or inherited gets no warning.
+  claim is_permutation(
+    result.shown,
+    known.filter(attribute => not omitted.has(attribute.character)),
+  )
+  claim is_permutation(
+    result.contradicted,
+    known.filter(attribute => omitted.has(attribute.character) and is_coded(attribute)),
+  )
+  claim is_in_order(result.shown) and is_in_order(result.contradicted)
 
   in_order = known.sorted_by(attribute => attribute.character)
   Selection {

@@ -44,6 +44,18 @@ fn describe_taxon(
   rules: [Rule],
   edit warnings: List<Problem>,
 ) -> Description {
+  spec ruled_out = applicability.ruled_out(rules, taxon.attributes)
+  spec chosen = applicability.select(taxon.attributes.values(), ruled_out)
+  claim result.name == taxon.name and result.paragraph == sentences.paragraph(chosen.shown, list)
+
+  // It adds one warning for each contradicted value, which has its place and names its character.
+  spec earlier = old warnings
+  claim earlier.is_prefix_of(warnings) and warnings.size == earlier.size + chosen.contradicted.size
+  claim every at, attribute in chosen.contradicted {
+    warnings[earlier.size + at].place == attribute.place
+      and warnings[earlier.size + at].message.contains(list[attribute.character - 1].title())
+  }
+
   omitted = applicability.ruled_out(rules, taxon.attributes)
   selection = applicability.select(taxon.attributes.values(), omitted)
   for attribute in selection.contradicted {
