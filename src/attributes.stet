@@ -13,6 +13,8 @@ pub data Attribute {
 }
 
 pub fn eat(edit rest: Span, characters: [Character]) -> Attribute {
+  claim if succeeds { not result.is_assumed and result.place == (old rest).place() }
+
   place = rest.place()
   character = characters[rest.eat_number("character", characters.size) - 1]
   comments = rest.eat_comments()

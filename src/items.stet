@@ -4,15 +4,32 @@ import ./characters { Character }
 import ./source { Place, Problem, Span }
 import ./values { Term }
 
-pub data Taxon {
-  name: Text,
-  is_variant: Bool,
-  attributes: Map<Int, Attribute>,  // By their characters' numbers.
+pub type Taxon {
+  pub readonly name: Text,
+  pub readonly is_variant: Bool,
+  pub readonly attributes: Map<Int, Attribute>,
+}
+  // Each attribute is under its own character's number, so no character has two.
+  claim every number, attribute in @attributes { attribute.character == number }
+
+spec fn keeps_all(now: Taxon, before: Taxon) -> Bool {
+  every number, attribute in before.attributes { now.attributes.get(number) == attribute }
 }
 
 // Reads what follows an item's `#`. A variant, which begins with `#+`, only codes how it differs
 // from `main`, the last item that wasn't a variant.
 pub fn read(take rest: Span, characters: [Character], main: Taxon?) -> Taxon {
+  // Every attribute that's read is kept as it is, and any other is marked as assumed.
+  claim if succeeds {
+    every attributes.eat(_, _) returned coded { result.attributes.get(coded.character) == coded }
+  }
+
+  claim if succeeds {
+    every _, attribute in result.attributes {
+      attribute.is_assumed or any attributes.eat(_, _) returned coded { coded == attribute }
+    }
+  }
+
   place = rest.place()
   is_variant = rest.eat("+")
 
@@ -32,6 +49,10 @@ pub fn read(take rest: Span, characters: [Character], main: Taxon?) -> Taxon {
 }
 
 fn Taxon.eat_attributes(edit self, edit rest: Span, characters: [Character]) {
+  claim if succeeds {
+    every attributes.eat(_, _) returned coded { @attributes.get(coded.character) == coded }
+  }
+
   rest.skip_blanks()
   while not rest.is_empty() {
     attribute = attributes.eat(edit rest, characters)
@@ -46,6 +67,14 @@ fn Taxon.eat_attributes(edit self, edit rest: Span, characters: [Character]) {
 }
 
 fn Taxon.inherit(edit self, main: Taxon) {
+  claim keeps_all(self, old self)
+  claim every number: Int {
+    if not (old @attributes).has(number) {
+      @attributes.get(number)
+        == main.attributes.get(number).map(attribute => Attribute { ..attribute, is_assumed: true })
+    }
+  }
+
   for number, attribute in main.attributes {
     if not @attributes.has(number) {
       @attributes[number] = Attribute { ..attribute, is_assumed: true }
@@ -54,6 +83,20 @@ fn Taxon.inherit(edit self, main: Taxon) {
 }
 
 fn Taxon.assume_implicit_values(edit self, characters: [Character], place: Place) {
+  claim keeps_all(self, old self)
+  claim every character in characters {
+    if character.state_if_missing is not none { @attributes.has(character.number) }
+  }
+
+  claim every number, attribute in @attributes {
+    (old @attributes).has(number)
+      or (attribute.is_assumed and any character in characters {
+        character.number == number
+          and character.state_if_missing is some(state)
+          and attribute.terms == [Term { value: :state(state) }]
+      })
+  }
+
   for character in characters {
     if character.state_if_missing is some(state) and not @attributes.has(character.number) {
       @attributes[character.number] = Attribute {
