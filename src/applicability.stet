@@ -30,6 +30,13 @@ spec fn takes_effect(rule: Rule, known: Attributes, omitted: Map<Int, Int>) -> B
   omitted.has(rule.controller) or not may_be_allowed(rule, known)
 }
 
+// Whether omitting these characters would leave no rule unheeded.
+spec fn heeds_all(rules: [Rule], known: Attributes, omitted: Map<Int, Int>) -> Bool {
+  every rule in rules {
+    if takes_effect(rule, known, omitted) { omitted.has(rule.dependent) }
+  }
+}
+
 // Returns each character that's ruled out, with a controller that does it. The rules may be in any
 // order, but it takes only two passes if each comes after those that control its controller.
 pub fn ruled_out(rules: [Rule], known: Attributes) -> Map<Int, Int> {
@@ -42,8 +49,13 @@ pub fn ruled_out(rules: [Rule], known: Attributes) -> Map<Int, Int> {
     }
   }
 
-  claim every rule in rules {
-    if takes_effect(rule, known, result) { result.has(rule.dependent) }
+  claim heeds_all(rules, known, result)
+
+  // It omits no more than it has to, so characters can't justify each other's omission.
+  claim every other: Map<Int, Int> {
+    if heeds_all(rules, known, other) {
+      every dependent, _ in result { other.has(dependent) }
+    }
   }
 
   // Mere ignorance never costs a taxon a character, unless a rule leaves no state that allows it.

@@ -28,6 +28,11 @@ test "a chain is followed, whatever the order of its rules" {
   expect omitted_by(rules, [coded(2, [:inapplicable])]) == "[3, 4]"
 }
 
+test "characters in a circle don't rule each other out without a cause" {
+  rules = [rule(1, [1], 2), rule(2, [1], 1)]
+  expect omitted_by(rules, [coded(1, [:state(2)]), coded(2, [:state(2)])]) == "[]"
+}
+
 test "an omitted attribute is a contradiction, unless it's a plain -" {
   known = [
     coded(4, [:state(1)]),
