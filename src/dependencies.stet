@@ -6,41 +6,64 @@ import ./characters { Character }
 import ./directives { Directive, each_setting, eat_numbers }
 import ./source { Place, Problem, Span }
 
-// All that the directives say about one controller and one dependent.
-type Pair { place: Place, state_count: Size, ruling_out: Set<Int>, allowing: Set<Int> }
+// What a setting says of one dependent, with its ranges filled in. `1,2-4:5:9` makes two of these.
+data Setting { place: Place, is_allowing: Bool, controller: Int, states: List<Int>, dependent: Int }
+
+// All that the settings say about one controller and one dependent. `allowing` is none unless
+// *APPLICABLE CHARACTERS mentions them.
+type Pair { place: Place, ruling_out: Set<Int>, allowing: Set<Int>? }
 
 type Pairs = Map<(Int, Int), Pair>  // By (controller, dependent).
 
+spec fn links(setting: Setting, controller: Int, dependent: Int) -> Bool {
+  setting.controller == controller and setting.dependent == dependent
+}
+
+spec fn is_listed(
+  settings: [Setting],
+  is_allowing: Bool,
+  controller: Int,
+  state: Int,
+  dependent: Int,
+) -> Bool {
+  any setting in settings {
+    setting.is_allowing == is_allowing
+      and links(setting, controller, dependent)
+      and setting.states.has(state)
+  }
+}
+
+spec fn is_restricted(settings: [Setting], controller: Int, dependent: Int) -> Bool {
+  any setting in settings {
+    setting.is_allowing and links(setting, controller, dependent)
+  }
+}
+
+// A state rules a character out if a setting says so, or if some states are said to allow the
+// character, and no setting has this one among them.
+spec fn rules_out(settings: [Setting], controller: Int, state: Int, dependent: Int) -> Bool {
+  is_listed(settings, false, controller, state, dependent)
+    or (is_restricted(settings, controller, dependent)
+      and not is_listed(settings, true, controller, state, dependent))
+}
+
 // Each rule comes after those that control its controller.
 pub fn read(all: [Directive], list: [Character]) -> List<Rule> {
-  var pairs = Pairs()
+  var settings = List<Setting>()
   for name in [
     directives.Name.dependent_characters,
     :inapplicable_characters,
     :applicable_characters,
   ] {
     each_setting(all, name, (edit rest) => {
-      eat_rule(edit rest, list, is_allowing: name is :applicable_characters, edit pairs)
+      settings.append(eat_setting(edit rest, list, is_allowing: name is :applicable_characters))
     })
   }
 
-  ranks = rank_characters(pairs, list.size)
-  var rules = List<Rule>()
-  for (controller, dependent), pair in pairs {
-    var ruling_out = pair.ruling_out
-    if not pair.allowing.is_empty() {
-      for state in 1..=pair.state_count {
-        if not pair.allowing.has(state) { ruling_out.add(state) }
-      }
-    }
-
-    rules.push(Rule { controller, state_count: pair.state_count, ruling_out, dependent })
-  }
-
-  rules.sorted_by(rule => ranks[rule.controller - 1])
+  rules_of(settings, list)
 }
 
-fn eat_rule(edit rest: Span, list: [Character], is_allowing: Bool, edit pairs: Pairs) {
+fn eat_setting(edit rest: Span, list: [Character], is_allowing: Bool) -> List<Setting> {
   place = rest.place()
   controller = rest.eat_number("character", list.size)
   :multistate(names) = list[controller - 1].kind
@@ -55,16 +78,99 @@ fn eat_rule(edit rest: Span, list: [Character], is_allowing: Bool, edit pairs: P
     dependents.append(eat_numbers(edit rest, "character", list.size))
   }
 
-  for dependent in dependents {
-    edit pair = pairs.get_or_insert((controller, dependent), Pair {
-      place,
-      state_count: names.size,
-      ruling_out: Set(),
-      allowing: Set(),
-    })
+  dependents.map(dependent => Setting { place, is_allowing, controller, states, dependent })
+}
 
-    if is_allowing { pair.allowing.extend(states) } else { pair.ruling_out.extend(states) }
+fn rules_of(settings: [Setting], list: [Character]) -> List<Rule> {
+  // There's a rule for just those pairs of characters that a setting links.
+  claim if succeeds {
+    (every setting in settings {
+      any rule in result { links(setting, rule.controller, rule.dependent) }
+    })
+      and every rule in result {
+        any setting in settings { links(setting, rule.controller, rule.dependent) }
+      }
   }
+
+  // Each rule covers all of its controller's states, and has what the settings say of each.
+  claim if succeeds {
+    every rule in result {
+      list.get(rule.controller - 1) is some(character)
+        and character.kind is :multistate(names)
+        and rule.state_count == names.size
+        and every state in 1..=names.size {
+          rule.ruling_out.has(state) == rules_out(settings, rule.controller, state, rule.dependent)
+        }
+    }
+  }
+
+  pairs = gather(settings)
+  ranks = rank_characters(pairs, list.size)
+  var rules = List<Rule>()
+  for (controller, dependent), pair in pairs {
+    :multistate(names) = list[controller - 1].kind else panic("a controller has states")
+    rules.push(Rule {
+      controller,
+      state_count: names.size,
+      ruling_out: pair.states_ruling_out(names.size),
+      dependent,
+    })
+  }
+
+  rules.sorted_by(rule => ranks[rule.controller - 1])
+}
+
+spec fn sums_up(pairs: Pairs, settings: [Setting]) -> Bool {
+  (every setting in settings { pairs.has((setting.controller, setting.dependent)) })
+    and every (controller, dependent), pair in pairs {
+      (any setting in settings { links(setting, controller, dependent) })
+        and (pair.allowing is not none) == is_restricted(settings, controller, dependent)
+        and every state: Int {
+          pair.ruling_out.has(state) == is_listed(settings, false, controller, state, dependent)
+            and (pair.allowing is some(allowing) and allowing.has(state))
+              == is_listed(settings, true, controller, state, dependent)
+        }
+    }
+}
+
+fn gather(settings: [Setting]) -> Pairs {
+  claim sums_up(result, settings)
+
+  var pairs = Pairs()
+  for at, setting in settings {
+    invariant sums_up(pairs, settings[..at])
+
+    blank = Pair { place: setting.place, ruling_out: Set(), allowing: none }
+    pairs.get_or_insert((setting.controller, setting.dependent), blank).add(setting)
+  }
+
+  pairs
+}
+
+fn Pair.add(edit self, setting: Setting) {
+  if setting.is_allowing {
+    var allowing = @allowing.take() else Set()
+    allowing.extend(setting.states)
+    @allowing = allowing
+  } else {
+    @ruling_out.extend(setting.states)
+  }
+}
+
+fn Pair.states_ruling_out(self, state_count: Size) -> Set<Int> {
+  claim every state in 1..=state_count {
+    result.has(state)
+      == (@ruling_out.has(state) or (@allowing is some(allowing) and not allowing.has(state)))
+  }
+
+  var states = @ruling_out
+  if @allowing is some(allowing) {
+    for state in 1..state_count + 1 {
+      if not allowing.has(state) { states.add(state) }
+    }
+  }
+
+  states
 }
 
 // Ranks each character after its controllers. A circle is refused, since a character that's ruled

@@ -108,6 +108,18 @@ pub fn each_setting(directives: [Directive], name: Name, eat_setting: fn(edit Sp
 
 // Eats `3` or `3-5`, and returns all the numbers that it covers.
 pub fn eat_numbers(edit rest: Span, noun: Str, count: Int) -> List<Int> {
+  // It counts up by ones, from a number that was read to a number that was read, and misses
+  // neither.
+  claim if succeeds {
+    result.size > 0 and every at in 1..result.size { result[at] == result[at - 1] + 1 }
+  }
+
+  claim if succeeds {
+    (any Span.eat_number(_, _, _) returned first { first == result[0] })
+      and (any Span.eat_number(_, _, _) returned last { last == result[result.size - 1] })
+      and every Span.eat_number(_, _, _) returned number { result.has(number) }
+  }
+
   first = rest.eat_number(noun, count)
   last = if rest.eat("-") { rest.eat_number(noun, count) } else { first }
   if last < first { fail rest.problem("the range {first}-{last} is backward") }
