@@ -47,8 +47,16 @@ spec fn rules_out(settings: [Setting], controller: Int, state: Int, dependent: I
       and not is_listed(settings, true, controller, state, dependent))
 }
 
-// Each rule comes after those that control its controller.
+// Each rule comes after all those that control its controller, which can't be so in a circle.
+spec fn has_no_circle(rules: [Rule]) -> Bool {
+  every at, rule in rules {
+    every earlier in 0..=at { rules[earlier].controller != rule.dependent }
+  }
+}
+
 pub fn read(all: [Directive], list: [Character]) -> List<Rule> {
+  claim if succeeds { has_no_circle(result) }
+
   var settings = List<Setting>()
   for name in [
     directives.Name.dependent_characters,
@@ -82,6 +90,8 @@ fn eat_setting(edit rest: Span, list: [Character], is_allowing: Bool) -> List<Se
 }
 
 fn rules_of(settings: [Setting], list: [Character]) -> List<Rule> {
+  claim if succeeds { has_no_circle(result) }
+
   // There's a rule for just those pairs of characters that a setting links.
   claim if succeeds {
     (every setting in settings {
@@ -176,6 +186,14 @@ fn Pair.states_ruling_out(self, state_count: Size) -> Set<Int> {
 // Ranks each character after its controllers. A circle is refused, since a character that's ruled
 // out takes its dependents with it, and so would take the very character that ruled it out.
 fn rank_characters(pairs: Pairs, count: Size) -> List<Int> {
+  claim if succeeds {
+    result.size == count and every (controller, dependent), _ in pairs {
+      1 <= controller <= count
+        and 1 <= dependent <= count
+        and result[controller - 1] < result[dependent - 1]
+    }
+  }
+
   edges = pairs.keys().map(((controller, dependent)) => (dependent - 1, controller - 1))
   depends_on = graph.Graph.from_edges(count, edges) else panic("rules name known characters")
   order = depends_on.reverse_toposort() catch cycle {
@@ -189,7 +207,42 @@ fn rank_characters(pairs: Pairs, count: Size) -> List<Int> {
     }
   }
 
-  var ranks = List.filled(count, 0)
-  for rank, node in order { ranks[node] = rank }
+  ranks = positions(order)
+  prove every (controller, dependent), _ in pairs { edges.has((dependent - 1, controller - 1)) }
+  prove every n in 0..count {
+    any at in 0..order.size { order[at] == u32(n) }
+  }
+
+  prove every n in 0..count { 0 <= ranks[n] < count and order[ranks[n]] == n }
+  prove every edge in edges {
+    0 <= edge.0 < count and 0 <= edge.1 < count and ranks[edge.1] < ranks[edge.0]
+  } by {
+    spec at = ranks[edge.0]
+    prove 0 <= at < count and order[at] == edge.0
+    prove any earlier in 0..at { order[earlier] == edge.1 }
+  }
+
   ranks
+}
+
+// Returns where each node first comes in the order.
+fn positions(order: [u32]) -> List<Int> {
+  claim result.size == order.size
+  claim every at, node in order {
+    node < order.size and 0 <= result[node] <= at and order[result[node]] == node
+  }
+
+  var first = List.filled(order.size, 0)
+  for at, node in reverse order {
+    invariant first.size == order.size
+    invariant every later in at..order.size {
+      order[later] < order.size
+        and at <= first[order[later]] <= later
+        and order[first[order[later]]] == order[later]
+    }
+
+    first[node] = at
+  }
+
+  first
 }
