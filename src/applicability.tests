@@ -3,7 +3,7 @@ import ./values { Value }
 
 fn coded(character: Int, alternatives: [Value]) -> Attribute {
   terms = alternatives.map(value => Term { value })
-  Attribute { character, place: Place { file: "f", line: 1 }, comment: "", terms }
+  Attribute.new(character, Place { file: "f", line: 1 }, "", terms)
 }
 
 fn omitted_by(rules: [Rule], known: [Attribute]) -> Text {

@@ -2,18 +2,36 @@
 import ./characters { Character }
 import ./measures
 import ./source { Place, Span }
-import ./values { Joiner, Term, Value, fill_ranges }
+import ./values { Joiner, Term, Value, fill_ranges, has_no_gaps, spells_out }
 
-pub data Attribute {
-  character: Int,
-  place: Place,
-  comment: Text,  // The one before the comma. For a text character, that's the text itself.
-  terms: List<Term>,  // With their ranges filled in. Only a text character may have none.
-  is_assumed: Bool = false,  // The item doesn't code it itself.
+pub type Attribute {
+  pub readonly character: Int,
+  pub readonly place: Place,
+  pub readonly comment: Text,             // The one before the comma, or a text character's text.
+  pub readonly terms: List<Term>,         // Only a text character may have none.
+  pub readonly is_assumed: Bool = false,  // The item doesn't code it itself.
+}
+  // No code can make an attribute with a range that isn't filled in.
+  claim has_no_gaps(@terms)
+
+pub fn Attribute.new(character: Int, place: Place, comment: Str, coded: [Term]) -> Attribute {
+  claim spells_out(result.terms, coded)
+
+  Attribute { character, place, comment, terms: fill_ranges(coded) }
+}
+
+// The same value, for an item that doesn't code it itself.
+pub fn Attribute.as_assumed(self) -> Attribute {
+  claim result.is_assumed and result.terms == @terms and result.comment == @comment
+
+  Attribute { ..self, is_assumed: true }
 }
 
 pub fn eat(edit rest: Span, characters: [Character]) -> Attribute {
   claim if succeeds { not result.is_assumed and result.place == (old rest).place() }
+  claim if succeeds {
+    every eat_terms(_, _) returned coded { spells_out(result.terms, coded) }
+  }
 
   place = rest.place()
   character = characters[rest.eat_number("character", characters.size) - 1]
@@ -22,7 +40,7 @@ pub fn eat(edit rest: Span, characters: [Character]) -> Attribute {
   is_text = character.kind is :text and not has_values
   var comment = comments.prose(if is_text { :unbracketed } else { :in_parentheses })
   terms: List<Term> = if has_values {
-    fill_ranges(eat_terms(edit rest, character))
+    eat_terms(edit rest, character)
   } else if character.state_if_bare is some(state) {
     [Term { value: :state(state), comment: replace(edit comment, "") }]
   } else if comment.is_empty() {
@@ -37,7 +55,7 @@ pub fn eat(edit rest: Span, characters: [Character]) -> Attribute {
     fail rest.expected("a space after character {character.number}'s value")
   }
 
-  Attribute { character: character.number, place, comment, terms }
+  Attribute.new(character.number, place, comment, terms)
 }
 
 fn eat_terms(edit rest: Span, character: Character) -> List<Term> {

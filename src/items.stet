@@ -71,14 +71,12 @@ fn Taxon.inherit(edit self, main: Taxon) {
   claim every number: Int {
     if not (old @attributes).has(number) {
       @attributes.get(number)
-        == main.attributes.get(number).map(attribute => Attribute { ..attribute, is_assumed: true })
+        == main.attributes.get(number).map(attribute => attribute.as_assumed())
     }
   }
 
   for number, attribute in main.attributes {
-    if not @attributes.has(number) {
-      @attributes[number] = Attribute { ..attribute, is_assumed: true }
-    }
+    if not @attributes.has(number) { @attributes[number] = attribute.as_assumed() }
   }
 }
 
@@ -99,13 +97,8 @@ fn Taxon.assume_implicit_values(edit self, characters: [Character], place: Place
 
   for character in characters {
     if character.state_if_missing is some(state) and not @attributes.has(character.number) {
-      @attributes[character.number] = Attribute {
-        character: character.number,
-        place,
-        comment: "",
-        terms: [Term { value: :state(state) }],
-        is_assumed: true,
-      }
+      implicit = Attribute.new(character.number, place, "", [Term { value: :state(state) }])
+      @attributes[character.number] = implicit.as_assumed()
     }
   }
 }

@@ -21,6 +21,46 @@ spec fn passes_through(previous: Term, term: Term, state: Int) -> Bool {
     and (from < state < to or to < state < from)
 }
 
+// How many states a range leaves unwritten.
+spec fn skipped_count(previous: Term, term: Term) -> Int {
+  (:state(from), :range, :state(to)) = (previous.value, term.joiner, term.value) else return 0
+  max(max(from - to, to - from) - 1, 0)
+}
+
+// Whether `between` has those states and nothing else, once each, from the range's start to its
+// end.
+spec fn is_skipped(between: [Term], previous: Term, term: Term) -> Bool {
+  between.size == skipped_count(previous, term) and every at, step in between {
+    step.joiner is :range
+      and step.comment.is_empty()
+      and (previous.value, step.value, term.value) is (:state(from), :state(state), :state(to))
+      and state == if from < to { from + at + 1 } else { from - at - 1 }
+  }
+}
+
+// Whether `filled` is just the coded terms in their order, with what each range skipped put in.
+pub spec fn spells_out(filled: [Term], coded: [Term]) -> Bool {
+  if coded.size <= 1 { return filled == coded }
+  (previous, term) = (coded[coded.size - 2], coded[coded.size - 1])
+  end = filled.size - 1
+  start = end - skipped_count(previous, term)
+  start > 0
+    and filled[end] == term
+    and is_skipped(filled[start..end], previous, term)
+    and spells_out(filled[..start], coded[..coded.size - 1])
+}
+
+// Whether every range goes one state at a time.
+pub spec fn has_no_gaps(terms: [Term]) -> Bool {
+  every at in 1..terms.size {
+    if terms[at].joiner is :range
+        and terms[at - 1].value is :state(from)
+        and terms[at].value is :state(to) {
+      -1 <= to - from <= 1
+    }
+  }
+}
+
 // Gives each state inside a range a term of its own, so `1-3` becomes `1-2-3`. Descriptions and
 // dependency rules both read the result, so they can't disagree about what a range means.
 pub fn fill_ranges(coded: [Term]) -> List<Term> {
@@ -31,9 +71,14 @@ pub fn fill_ranges(coded: [Term]) -> List<Term> {
   }
 
   claim every term in coded { result.has(term) }
+  claim spells_out(result, coded)
+  claim has_no_gaps(result)
 
   var filled = List<Term>()
   for at, term in coded {
+    invariant spells_out(filled, coded[..at]) and has_no_gaps(filled)
+    invariant at == 0 or filled.last() == coded[at - 1]
+
     if at > 0 { filled.append(terms_between(coded[at - 1], term)) }
     filled.push(term)
   }
@@ -45,6 +90,9 @@ fn terms_between(previous: Term, term: Term) -> List<Term> {
   claim every state: Int {
     names_state(result, state) == passes_through(previous, term, state)
   }
+
+  claim is_skipped(result, previous, term)
+  claim has_no_gaps([previous] + result + [term])
 
   (:state(from), :range, :state(to)) = (previous.value, term.joiner, term.value) else return []
   var between = List<Term>()
