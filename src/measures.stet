@@ -8,7 +8,17 @@ pub data Measure {
   highest: Text?,
 }
 
+// The measure in DELTA's notation.
+spec fn Measure.coded(self) -> [u8] {
+  before: [u8] = if @lowest is some(low) { "(".bytes + low.bytes + "-)".bytes } else { [] }
+  after: [u8] = if @highest is some(high) { "(-".bytes + high.bytes + ")".bytes } else { [] }
+  before + @normal.join("-") + after
+}
+
 pub fn eat(edit rest: Span, is_whole: Bool) -> Measure {
+  // Writing it again gives back exactly what was read, so no digit, sign or point is changed.
+  claim if succeeds { (old rest).unread() == result.coded() + rest.unread() }
+
   var measure = Measure { lowest: none, normal: [], highest: none }
   if rest.eat("(") {
     measure.lowest = eat_numeral(edit rest, is_whole)
@@ -17,6 +27,9 @@ pub fn eat(edit rest: Span, is_whole: Bool) -> Measure {
 
   measure.normal.push(eat_numeral(edit rest, is_whole))
   while measure.normal.size < 3 and rest.eat("-") {
+    invariant measure.highest is none and measure.normal.size > 0
+    invariant (old rest).unread() == measure.coded() + rest.unread()
+
     measure.normal.push(eat_numeral(edit rest, is_whole))
   }
 
@@ -36,6 +49,9 @@ pub fn eat(edit rest: Span, is_whole: Bool) -> Measure {
 }
 
 fn eat_numeral(edit rest: Span, is_whole: Bool) -> Text {
+  claim if succeeds { (old rest).unread() == result.bytes + rest.unread() }
+  claim if succeeds { rest.unread().first() is not some('0'..='9') }
+
   start = rest
   sign = if rest.eat("-") { "-" } else { "" }
   whole = rest.eat_while(digits)

@@ -12,7 +12,7 @@ pub data Place { file: Text, line: Int }
 pub data Problem { place: Place, message: Text }
 
 pub type Source { name: Text, text: Str, masked: List<u8>, lines: Lines }
-  claim @lines.text == @text.bytes
+  claim @lines.text == @text.bytes and @masked.size == @text.size
 
 pub fn Source.new(name: Str, contents: [u8]) -> Source {
   claim if succeeds { result.name == name }
@@ -51,6 +51,8 @@ pub type Span { source: read Source, start: Size, end: Size }
 
 fn Span.masked(self) -> [u8] { @source.masked[@start..@end] }
 
+pub spec fn Span.unread(self) -> [u8] { @source.masked[@start..@end] }
+
 pub fn Span.is_empty(self) -> Bool { @start == @end }
 
 pub fn Span.peek(self, ahead: Size = 0) -> u8? { @masked().get(ahead) }
@@ -82,6 +84,8 @@ fn Span.eat_bytes(edit self, count: Size) -> Span {
 }
 
 pub fn Span.eat(edit self, punctuation: Str) -> Bool {
+  claim (old self).unread() == if result { punctuation.bytes + @unread() } else { @unread() }
+
   if not @masked().starts_with(punctuation) { return false }
   @start += punctuation.size
   true
@@ -93,8 +97,11 @@ pub fn Span.expect_mark(edit self, punctuation: Str) {
 
 // The set mustn't have '<', or this could stop inside a comment.
 pub fn Span.eat_while(edit self, set: AsciiSet) -> Text {
+  claim (old self).unread() == result.bytes + @unread()
+  claim @unread().first() is not some(next) or not set.has(next)
+
   eaten = @eat_bytes(@masked().skip(0, set))
-  @source.text[eaten.start..eaten.end]
+  eaten.masked().utf8() else panic("the set has only ASCII")
 }
 
 pub const digits = ascii_set("0123456789")
