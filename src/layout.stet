@@ -31,3 +31,9 @@ test "paragraphs wrap at spaces, by their width on screen" {
   expect block(rose, 0) == "Rosa canina\n  1–2 cm long.\n"
   expect block(Description { name: "A", paragraph: "" }, 80) == "A\n  Nothing to describe.\n"
 }
+
+test "wrapping keeps every word, whole and in order" (text: Text, width: u8) {
+  paragraph = "Leaves (1–)2.50 {text.words().list().join(" ")} long."
+  lines = block(Description { name: "Rosa", paragraph }, Int(width))
+  expect lines.words().list().join(" ") == "Rosa {paragraph.words().list().join(" ")}"
+}

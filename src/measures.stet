@@ -1,4 +1,5 @@
 // Numeric values, such as `5`, `2-3.5` and `(1-)2-4-6(-9)`.
+import ./draft { Draft }
 import ./source { Span, digits }
 
 // The numbers stay as they were written, since 2.50 says more about precision than 2.5 does.
@@ -89,17 +90,41 @@ fn Measure.numerals(self) -> List<Text> {
   all
 }
 
+// Its numbers, in the order that they were written.
+pub spec fn Measure.written(self) -> [Text] {
+  before: [Text] = if @lowest is some(low) { [low] } else { [] }
+  after: [Text] = if @highest is some(high) { [high] } else { [] }
+  before + @normal + after
+}
+
 // The usual form in floras, as in "(1–)2–6(–9)". Next to a minus sign, a dash would be misread.
-pub fn Measure.text(self) -> Text {
+pub fn Measure.write(self, edit out: Draft) {
+  claim out.said == old out.said + @written()
+
   has_minus = @numerals().any(numeral => numeral.starts_with("-"))
-  var text = @normal.join(if has_minus { " to " } else { "–" })
   if @lowest is some(low) {
-    text.insert(0, if has_minus { "({low} to) " } else { "({low}–)" })
+    out.add("(")
+    out.say(low)
+    out.add(if has_minus { " to) " } else { "–)" })
+  }
+
+  for at, numeral in @normal {
+    if at > 0 {
+      out.add(if has_minus { " to " } else { "–" })
+    }
+
+    out.say(numeral)
   }
 
   if @highest is some(high) {
-    text.add(if has_minus { " (to {high})" } else { "(–{high})" })
+    out.add(if has_minus { " (to " } else { "(–" })
+    out.say(high)
+    out.add(")")
   }
+}
 
-  text
+pub fn Measure.text(self) -> Text {
+  var out = Draft()
+  @write(edit out)
+  out.text
 }

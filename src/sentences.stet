@@ -2,25 +2,56 @@
 import unicode
 import ./attributes { Attribute }
 import ./characters { Character, Kind }
+import ./draft { Draft, says }
 import ./values { Term, Value }
+
+// What a description has to say of a value.
+spec fn value_phrases(kind: Kind, value: Value) -> [Text] {
+  match (value, kind) {
+    (:state(state), :multistate(states)) if 1 <= state <= states.size => [states[state - 1]]
+    (:measure(measure), :integer(units) | :real(units)) => measure.written() + [units]
+    (:state(_) | :measure(_), _) => []
+    (:variable, _) => ["variable"]
+    (:unknown, _) => ["unknown"]
+    (:inapplicable, _) => ["not applicable"]
+  }
+}
+
+spec fn term_phrases(kind: Kind, terms: [Term]) -> [Text] {
+  terms.flat_map(term => value_phrases(kind, term.value) + [term.comment])
+}
+
+pub spec fn phrases_of(attribute: Attribute, characters: [Character]) -> [Text] {
+  character = characters.get(attribute.character - 1) else return []
+  [attribute.comment] + term_phrases(character.kind, attribute.terms)
+}
 
 // Neighbors with the same subject share a sentence, as in "Leaves ovate; 2–5 cm long."
 pub fn paragraph(shown: [Attribute], characters: [Character]) -> Text {
-  var sentences = List<Text>(), previous_subject = ""
-  for attribute in shown {
+  // It has every state, number, unit and comment of every attribute, in order.
+  claim says(result, shown.flat_map(attribute => phrases_of(attribute, characters)))
+
+  var out = Draft(), previous_subject = ""
+  for at, attribute in shown {
+    invariant out.said == shown[..at].flat_map(done => phrases_of(done, characters))
+
     character = characters[attribute.character - 1]
     subject = subject_of(character, attribute)
-    predicate = predicate_of(character.kind, attribute)
     if subject == previous_subject {
-      sentences[sentences.size - 1].add("; {predicate}")
+      out.add(";")
+    } else if at == 0 {
+      out.add(capitalized(subject))
     } else {
-      sentences.push("{capitalized(subject)} {predicate}")
+      end_sentence(edit out)
+      out.add(" {capitalized(subject)}")
     }
 
+    write_predicate(edit out, character.kind, attribute)
     previous_subject = subject
   }
 
-  sentences.map(sentence => with_period(sentence)).join(" ")
+  if not shown.is_empty() { end_sentence(edit out) }
+  out.text
 }
 
 // A feature's comments are left out where the value speaks for itself. "Petals red" does, but
@@ -33,11 +64,16 @@ fn subject_of(character: Character, attribute: Attribute) -> Text {
   if is_plain and not is_bare_number { character.feature } else { character.full_feature }
 }
 
-fn predicate_of(kind: Kind, attribute: Attribute) -> Text {
-  var words = attribute.comment
+fn write_predicate(edit out: Draft, kind: Kind, attribute: Attribute) {
+  claim out.said == old out.said + [attribute.comment] + term_phrases(kind, attribute.terms)
+
+  write_words(edit out, attribute.comment)
   for at, term in attribute.terms {
+    invariant out.said
+      == old out.said + [attribute.comment] + term_phrases(kind, attribute.terms[..at])
+
     if at > 0 {
-      words.add(match term.joiner {
+      out.add(match term.joiner {
         // The comma keeps "red and white, or blue" from being read two ways.
         :alternative => if attribute.terms.size > 2 { ", or" } else { " or" }
         :together => " and"
@@ -45,27 +81,31 @@ fn predicate_of(kind: Kind, attribute: Attribute) -> Text {
       })
     }
 
-    add_words(edit words, value_words(kind, term.value))
-    add_words(edit words, term.comment)
+    write_value(edit out, kind, term.value)
+    write_words(edit out, term.comment)
   }
-
-  words
 }
 
-fn value_words(kind: Kind, value: Value) -> Text {
+fn write_value(edit out: Draft, kind: Kind, value: Value) {
+  claim out.said == old out.said + value_phrases(kind, value)
+
   match (value, kind) {
-    (:state(state), :multistate(states)) => states[state - 1]
-    (:measure(measure), :integer(units) | :real(units)) => "{measure.text()} {units}".trim_end()
+    (:state(state), :multistate(states)) => write_words(edit out, states[state - 1])
+    (:measure(measure), :integer(units) | :real(units)) => {
+      out.add(" ")
+      measure.write(edit out)
+      write_words(edit out, units)
+    }
     (:state(_) | :measure(_), _) => panic("a value is read by its character's kind")
-    (:variable, _) => "variable"
-    (:unknown, _) => "unknown"
-    (:inapplicable, _) => "not applicable"
+    (:variable, _) => write_words(edit out, "variable")
+    (:unknown, _) => write_words(edit out, "unknown")
+    (:inapplicable, _) => write_words(edit out, "not applicable")
   }
 }
 
-fn add_words(edit text: Text, words: Str) {
-  if not text.is_empty() and not words.is_empty() { text.add(" ") }
-  text.add(words)
+fn write_words(edit out: Draft, words: Text) {
+  if not words.is_empty() { out.add(" ") }
+  out.say(words)
 }
 
 // A word such as "pH" or "mRNA" stays as it is.
@@ -76,6 +116,6 @@ fn capitalized(text: Str) -> Text {
   "{unicode.title_char(first)}{rest}"
 }
 
-fn with_period(sentence: Str) -> Text {
-  if sentence.bytes.last() is some('.' | '!' | '?') { sentence } else { "{sentence}." }
+fn end_sentence(edit out: Draft) {
+  if out.text.bytes.last() is not some('.' | '!' | '?') { out.add(".") }
 }
