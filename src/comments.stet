@@ -18,6 +18,55 @@ spec fn is_balanced(text: [u8]) -> Bool {
   depth(text) == 0 and every end in 0..=text.size { depth(text[..end]) >= 0 }
 }
 
+spec fn masked_byte(text: [u8], at: Int) -> u8 {
+  if 0 <= at < text.size and not is_inside_comment(text, at) { text[at] } else { filler }
+}
+
+// Whatever is written into a comment, the parsers only see more filler there. It may be any length
+// and have comments of its own, as long as their brackets pair up.
+pub proof fn only_filler_is_added(before: [u8], words: [u8], after: [u8]) {
+  require depth(before) > 0, is_balanced(words)
+
+  spec without = before + after
+  spec within = before + words + after
+  claim is_balanced(within) == is_balanced(without)
+  claim every at in 0..before.size { masked_byte(within, at) == masked_byte(without, at) }
+  claim every at in 0..words.size { masked_byte(within, before.size + at) == filler }
+  claim every at in 0..after.size {
+    masked_byte(within, before.size + words.size + at) == masked_byte(without, before.size + at)
+  }
+
+  prove every end in 0..=before.size { depth(within[..end]) == depth(without[..end]) } by {
+    prove within[..end] == without[..end]
+  }
+
+  prove every end in before.size..=before.size + words.size { depth(within[..end]) > 0 } by {
+    prove within[..end] == before + words[..end - before.size]
+  }
+
+  prove every end in before.size..=without.size {
+    depth(within[..end + words.size]) == depth(without[..end])
+  } by {
+    prove within[..end + words.size] == before + words + after[..end - before.size]
+    prove without[..end] == before + after[..end - before.size]
+  }
+
+  prove every end in before.size + words.size..=within.size {
+    depth(within[..end]) == depth(without[..end - words.size])
+  }
+}
+
+// A file's text. Other modules can only get at the words of its comments by calling `unmasked`.
+pub type Masked { original: Str, pub readonly bytes: List<u8> }
+  claim @bytes.size == @original.size
+  claim every at, byte in @bytes { byte == masked_byte(@original, at) }
+
+pub spec fn Masked.whole(self) -> [u8] { @original.bytes }
+
+pub fn Masked.new(original: Str) -> Masked { Masked { original, bytes: mask(original) } }
+
+pub fn Masked.unmasked(self, start: Size, end: Size) -> Str { @original[start..end] }
+
 // Returns the text with the inside of each outermost comment filled in, so `1<a/<b>>/2` becomes
 // `1<_____>/2`. An offset means the same place in both.
 pub fn mask(text: [u8]) -> List<u8> {

@@ -3,7 +3,7 @@
 // Lines are counted from 1, and each ends with a line feed.
 pub spec fn line_of(text: [u8], at: Int) -> Int { 1 + text[..at].count(byte => byte == '\n') }
 
-pub type Lines { pub readonly text: [u8], feeds: List<Size> }
+pub type Lines { pub readonly text: ProofOnly<List<u8>>, feeds: List<Size> }
   claim @feeds.size == line_of(@text, @text.size) - 1
   // The feeds that come before a byte are the first in the list, one for each earlier line.
   claim every at in 0..=@text.size {
@@ -25,7 +25,7 @@ pub fn Lines.new(text: [u8]) -> Lines {
     if byte == '\n' { feeds.push(offset) }
   }
 
-  Lines { text, feeds }
+  Lines { text: proof_only(text), feeds }
 }
 
 pub fn Lines.line_at(self, at: Size) -> Int {

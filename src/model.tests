@@ -131,7 +131,7 @@ test "a report agrees with the model" (
   expect found.warnings.map(warning => copy warning.message.cut(',').0) == warned
 }
 
-const every_part = """
+pub const every_part = """
   *SHOW all *NUM OF CHA 4 *NUM OF STA 1,3 *CHA TYP 3,RN 4,TE *IMP VAL 1-2,1:2
   *DEP CHA 1,1/3:2-3 *APP CHA 2,1-2:3:4 *CHA LIS #1. é <b <c>>/ 1. d/ 2. e/ 3. f/
   #2. <g>/ 1. h/ 2. i/ #3. j/ mm/ #4. k/

@@ -1,11 +1,12 @@
 // Turns DELTA files into descriptions and warnings. It uses no ports.
 import ./applicability { Rule }
 import ./characters { Character }
+import ./comments { Masked }
 import ./dependencies
 import ./directives { Directive }
 import ./items { Taxon }
 import ./sentences
-import ./source { Problem, Source }
+import ./source { Problem, Source, Span }
 
 pub data File { name: Text, contents: List<u8> }
 pub data Description { name: Text, paragraph: Text }
@@ -18,6 +19,9 @@ pub table Missing | message: Str {
 
 // The directives may be in any order, and in any of the files.
 pub fn describe(files: [File]) -> Report {
+  // No parser sees inside a comment, except as words to print or to quote in an error.
+  claim never uses Masked.unmasked except [Span.prose, Span.expected]
+
   var sources = List<Source>()
   for file in files { sources.push(Source.new(file.name, file.contents)) }
 

@@ -1,9 +1,9 @@
 // The input files, and the spans of them that the parsers read.
 //
-// A file's real text is private to this module. Every decision about syntax is made on the masked
-// text, and the words of a comment only leave as prose.
+// Every decision about syntax is made on the masked text. The words of a comment only leave as
+// prose, or quoted in an error, which a claim on `report.describe` enforces.
 import printf
-import ./comments
+import ./comments { Masked }
 import ./lines { Lines, line_of }
 
 pub data Place { file: Text, line: Int }
@@ -11,18 +11,18 @@ pub data Place { file: Text, line: Int }
 // A mistake in the input. It's an error if it's failed with, and a warning if it's collected.
 pub data Problem { place: Place, message: Text }
 
-pub type Source { name: Text, text: Str, masked: List<u8>, lines: Lines }
-  claim @lines.text == @text.bytes and @masked.size == @text.size
+pub type Source { name: Text, masked: Masked, lines: Lines }
+  claim @lines.text == @masked.whole()
 
 pub fn Source.new(name: Str, contents: [u8]) -> Source {
   claim if succeeds { result.name == name }
   claim if succeeds {
-    contents == result.text.bytes or contents == "\u{feff}".bytes + result.text.bytes
+    contents == result.masked.whole() or contents == "\u{feff}".bytes + result.masked.whole()
   }
 
   text = decode(name, contents).trim_prefix("\u{feff}")
   lines = Lines.new(text)
-  masked = comments.mask(text) catch unbalanced {
+  masked = Masked.new(text) catch unbalanced {
     (at, message) = match unbalanced {
       :never_closed(at) => (at, "this comment's '<' is never closed")
       :never_opened(at) => (at, "this '>' doesn't close a comment")
@@ -31,7 +31,7 @@ pub fn Source.new(name: Str, contents: [u8]) -> Source {
     fail Problem { place: Place { file: name, line: lines.line_at(at) }, message }
   }
 
-  Source { name, text, masked, lines }
+  Source { name, masked, lines }
 }
 
 fn decode(name: Str, contents: [u8]) -> Str {
@@ -43,15 +43,15 @@ fn decode(name: Str, contents: [u8]) -> Str {
   fail Problem { place: Place { file: name, line: index + 1 }, message: "this line isn't UTF-8" }
 }
 
-pub fn Source.span(self) -> Span { Span { source: self, start: 0, end: @text.size } }
+pub fn Source.span(self) -> Span { Span { source: self, start: 0, end: @masked.bytes.size } }
 
 // A part of a file, which never begins or ends inside a comment. The `eat` methods move its start.
 pub type Span { source: read Source, start: Size, end: Size }
-  claim @start <= @end <= @source.text.size
+  claim @start <= @end <= @source.masked.bytes.size
 
-fn Span.masked(self) -> [u8] { @source.masked[@start..@end] }
+fn Span.masked(self) -> [u8] { @source.masked.bytes[@start..@end] }
 
-pub spec fn Span.unread(self) -> [u8] { @source.masked[@start..@end] }
+pub spec fn Span.unread(self) -> [u8] { @source.masked.bytes[@start..@end] }
 
 pub fn Span.is_empty(self) -> Bool { @start == @end }
 
@@ -60,7 +60,7 @@ pub fn Span.peek(self, ahead: Size = 0) -> u8? { @masked().get(ahead) }
 pub fn Span.is_at_word_end(self) -> Bool { @peek() is not some(byte) or byte.is_space() }
 
 pub fn Span.place(self) -> Place {
-  claim result.file == @source.name and result.line == line_of(@source.text, @start)
+  claim result.file == @source.name and result.line == line_of(@source.masked.whole(), @start)
 
   Place { file: @source.name, line: @source.lines.line_at(@start) }
 }
@@ -69,7 +69,7 @@ pub fn Span.problem(self, message: Str) -> Problem { Problem { place: @place(), 
 
 // Says what should have come next, and quotes the word that did.
 pub fn Span.expected(self, what: Str) -> Problem {
-  word = @source.text[@start..@end].cut_in(blanks).0.first_chars(30)
+  word = @source.masked.unmasked(@start, @end).cut_in(blanks).0.first_chars(30)
   @problem(if word.is_empty() { "expected {what}" } else { "expected {what}, but found '{word}'" })
 }
 
@@ -149,7 +149,9 @@ pub fn Span.eat_until_mark(edit self, mark: u8) -> Span {
 }
 
 fn Span.begins_word(self, ahead: Size) -> Bool {
-  @source.masked.get(@start + ahead - 1) is not some(before) or before.is_space() or before == '>'
+  @source.masked.bytes.get(@start + ahead - 1) is not some(before)
+    or before.is_space()
+    or before == '>'
 }
 
 // Eats a phrase and the slash that ends it. A slash inside a word, as in "and/or", doesn't end one.
@@ -181,7 +183,7 @@ pub fn Span.prose(self, style: Comments) -> Text {
   var rest = self, prose = ""
   loop {
     plain = rest.eat_bytes(rest.masked().find_or_end('<'))
-    words = @source.text[plain.start..plain.end]
+    words = @source.masked.unmasked(plain.start, plain.end)
 
     // Dropping the comment from "leaves <shape>, when dry" mustn't leave a space before the comma.
     if plain.peek() is some(',' | ';' | ')') { prose.truncate(prose.trim_end().size) }
@@ -189,7 +191,7 @@ pub fn Span.prose(self, style: Comments) -> Text {
 
     size = rest.masked().find('>') else break
     comment = rest.eat_bytes(size + 1)
-    inside = @source.text[comment.start + 1..comment.end - 1].trim()
+    inside = @source.masked.unmasked(comment.start + 1, comment.end - 1).trim()
     if inside.is_empty() { continue }
     nested = inside.replace("<", "(").replace(">", ")")
     match style {

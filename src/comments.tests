@@ -1,0 +1,55 @@
+// Puts a comment at each place in a data set, and expects its words to change nothing else.
+import ./model { every_part }
+import ./report { File }
+import ./source { Problem }
+
+// Returns the descriptions and the warnings, or else the error, less what's in square brackets.
+fn outcome(contents: [u8]) -> List<Text> {
+  found = report.describe([File { name: "f", contents }]) catch e {
+    return match e {
+      Problem(problem) => [without_marked("error {problem.place.line}: {problem.message}")]
+      report.Missing(missing) => [missing.message]
+    }
+  }
+
+  lines = found.descriptions.map(description => "{description.name}: {description.paragraph}")
+    + found.warnings.map(warning => "{warning.place.line}: {warning.message}")
+  lines.map(line => without_marked(line))
+}
+
+fn without_marked(line: Str) -> Text {
+  line.split('[').map(part => "{part.cut(']').1 else part}").join("[")
+}
+
+// Adds the angle brackets that it takes for all of them to pair up.
+fn paired_up(words: Str) -> Text {
+  var open = 0, unopened = 0
+  for byte in words.bytes {
+    if byte == '<' {
+      open += 1
+    } else if byte == '>' {
+      if open == 0 { unopened += 1 } else { open -= 1 }
+    }
+  }
+
+  "<".repeat(unopened) + words + ">".repeat(open)
+}
+
+// The comment is compared with one that only has its line feeds, so even lines have to agree.
+fn expect_ignored(words: Str) {
+  busy = "<[ {paired_up(words.replace("[", "").replace("]", ""))} ]>"
+  plain = "<[ {"\n".repeat(words.count("\n"))} ]>"
+  for at in 0..=every_part.size {
+    (before, after) = (every_part.bytes[..at], every_part.bytes[at..])
+    expect outcome(concat([before, busy, after])) == outcome(concat([before, plain, after]))
+  }
+}
+
+test "a whole data set inside a comment is ignored, wherever the comment is" {
+  expect_ignored(every_part)
+}
+
+test "any words inside a comment are ignored, wherever it is" (start: u16, size: u8, other: Text) {
+  excerpt = every_part.bytes[Int(start) % every_part.size..].first_items(size).utf8_lossy()
+  expect_ignored(excerpt + other)
+}
