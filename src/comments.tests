@@ -1,5 +1,5 @@
 // Puts a comment at each place in a data set, and expects its words to change nothing else.
-import ./model { every_part }
+import ./damage { every_part }
 import ./report { File }
 import ./source { Problem }
 
