@@ -1,131 +1,273 @@
-// Compares whole reports with a slow model that's written from SPEC.md, on generated data sets.
-import ./report { File }
+// Compares whole reports with a slow model that's written from SPEC.md and NOTES.md, on generated
+// data sets.
+import ./report { Description, File }
+import ./source { Place }
 
-type Number = Int where 1 <= it <= 4  // There are four characters, and each has four states.
-
-type Choice = one(Number) | both(Number, Number) | range(Number, Number) | variable | unknown | no
+type Pick = Int where 0 <= it <= 3   // One of a character's states, or of the numerals below.
+type Index = Int where 0 <= it <= 4  // There are five characters.
 
 // A comment is made of pieces that would be data anywhere else.
 table Piece | coded: Str  | printed: Str {
   slash     | "/ 2. "     | "/ 2. "
   value     | "/1-4&2"    | "/1-4&2"
+  number    | "(-9.5)"    | "(-9.5)"
   attribute | " 3,1"      | " 3,1"
+  rule      | " 1,1:2"    | " 1,1:2"
   item      | "\n# B/"    | " # B/"
   directive | "\n*SHOW"   | " *SHOW"
   nested    | "<,<#>/ 1>" | "(,(#)/ 1)"
 }
 
-data Coding { first: Choice, second: Choice?, comment: List<Piece> }
+data Comment { pieces: List<Piece> }
 
-// `skip` picks one of the later characters, so that rules can't go in a circle.
-data Dependency { controller: Number, from: Number, to: Number, skip: Number }
+fn Comment.code(self) -> Text { "<x{@pieces.map(piece => piece.coded).join("x")}x>" }
+fn Comment.words(self) -> Text { "x{@pieces.map(piece => piece.printed).join("x")}x" }
+fn code_of(comment: Comment?) -> Text { comment?.code() else "" }
+fn aside(comment: Comment?) -> Text { comment.map(it => " ({it.words()})") else "" }
 
-fn Dependency.dependent(self) -> Int { @controller + 1 + @skip % 3 }
-
-fn Coding.choices(self) -> List<Choice> {
-  if @second is some(second) { [@first, second] } else { [@first] }
+table Kind | type_code: Str | state_count: Int {
+  four     | "OM"           | 4
+  three    | "UM"           | 3
+  two      | "EUM"          | 2
+  one      | "EOM"          | 1
+  integer  | "IN"           | 0
+  real     | "RN"           | 0
+  text     | "TE"           | 0
 }
 
-fn comment_of(pieces: [Piece]) -> Text { "<x{pieces.map(piece => piece.coded).join("x")}x>" }
+// `hidden` goes in its states or its unit, where it's never printed.
+data Character { kind: Kind, comment: Comment?, hidden: Comment? }
 
-fn states_of(choice: Choice) -> List<Int> {
-  match choice {
-    :one(a) => [a]
-    :both(a, b) => [a, b]
-    :range(a, b) => List.filled_by((a - b).abs() + 1, step => a + step * (b - a).sign())
-    :variable | :unknown => [1, 2, 3, 4]
-    :no => []
+fn Character.has_states(self) -> Bool { @kind.state_count > 0 }
+fn Character.state(self, pick: Pick) -> Int { pick % @kind.state_count + 1 }
+fn Character.states(self) -> List<Int> { List.filled_by(@kind.state_count, at => at + 1) }
+
+fn Character.range(self, from: Pick, to: Pick) -> List<Int> {
+  (a, b) = (@state(from), @state(to))
+  List.filled_by((a - b).abs() + 1, step => a + step * (b - a).sign())
+}
+
+// They go from low to high, with an extreme on each side of those that can be picked.
+fn Character.numerals(self) -> List<Str> {
+  if @kind is :integer {
+    return ["0", "007", "10", "10.0", "9007199254740993", "9007199254740995"]
   }
+
+  ["-10", "-2.50", "-.5", "0.0", "0.10000000000000000001", "3.140"]
 }
 
-fn code_of(choice: Choice) -> Text {
-  match choice {
-    :one(a) => "{a}"
-    :both(a, b) => "{a}&{b}"
-    :range(a, b) => "{a}-{b}"
-    :variable => "V"
-    :unknown => "U"
-    :no => "-"
+fn Character.code(self, number: Int) -> Text {
+  hidden = code_of(@hidden)
+  rest = match @kind {
+    :integer | :text => hidden
+    :real => "mm {hidden} long/"
+    else => @states().map(state => "{state}. s{state} {hidden}/{hidden}").join(" ")
   }
+
+  "\n#{number}. f{number} {code_of(@comment)}/ {rest}"
 }
 
-fn words_of(choice: Choice) -> Text {
+// The comment is inside an `&` or a range of states. `extremes` is a plain range for states.
+type Choice =
+  | one(Pick)
+  | both(Pick, Comment?, Pick)
+  | range(Pick, Comment?, Pick)
+  | extremes(Pick, Pick)
+  | variable
+  | unknown
+  | no
+
+// What a choice means. The states are those that the taxon may have.
+data Meaning { code: Text, words: Text, states: List<Int> = [], is_compound: Bool = false }
+
+fn Character.meaning(self, choice: Choice) -> Meaning {
   match choice {
-    :one(a) => "s{a}"
-    :both(a, b) => "s{a} and s{b}"
-    :range(a, b) if a == b => "s{a} to s{a}"
-    :range(_, _) => states_of(choice).map(state => "s{state}").join(" to ")
-    :variable => "variable"
-    :unknown => "unknown"
-    :no => "not applicable"
-  }
-}
-
-fn is_omitted(character: Int, codings: [Coding?], rules: [Dependency]) -> Bool {
-  for controller in 1..character {
-    relevant = rules.filter(rule => rule.controller == controller and rule.dependent() == character)
-    if relevant.is_empty() { continue }
-    var possible: List<Int> = [1, 2, 3, 4]
-    if codings[controller - 1] is some(coding) { possible = coding.choices().flat_map(states_of) }
-    if is_omitted(controller, codings, rules) { possible = [] }
-    if possible.all(
-      state => relevant.any(rule => states_of(:range(rule.from, rule.to)).has(state))
-    ) {
-      return true
+    :variable => Meaning { code: "V", words: "variable", states: @states() }
+    :unknown => Meaning { code: "U", words: "unknown", states: @states() }
+    :no => Meaning { code: "-", words: "not applicable" }
+    :both(a, comment, b) => {
+      (first, second) = (@meaning(:one(a)), @meaning(:one(b)))
+      Meaning {
+        code: "{first.code}{code_of(comment)}&{second.code}",
+        words: "{first.words}{aside(comment)} and {second.words}",
+        states: first.states + second.states,
+        is_compound: true,
+      }
     }
+    :one(a) if @has_states() => {
+      Meaning { code: "{@state(a)}", words: "s{@state(a)}", states: [@state(a)] }
+    }
+    :range(a, comment, b) if @has_states() => @state_range(a, comment, b)
+    :extremes(a, b) if @has_states() => @state_range(a, none, b)
+    :one(a) => @measure([a + 1], has_extremes: false)
+    :range(a, _, b) => @measure([min(a, b) + 1, max(a, b) + 1], has_extremes: false)
+    :extremes(a, b) => @measure([1, min(a, b) + 1, max(a, b) + 1], has_extremes: true)
   }
-
-  false
 }
 
-fn data_set(codings: [Coding?], rules: [Dependency], noise: [Piece]) -> Text {
-  aside = comment_of(noise)
-  var text = "*DEPENDENT CHARACTERS"
-  for rule in rules {
-    text.add(" {rule.controller},{min(rule.from, rule.to)}-{max(rule.from, rule.to)}")
-    text.add(":{rule.dependent()} {aside}")
+fn Character.state_range(self, from: Pick, comment: Comment?, to: Pick) -> Meaning {
+  states = @range(from, to)
+  later = if states.size == 1 { states[..] } else { states[1..] }
+  Meaning {
+    code: "{@state(from)}{code_of(comment)}-{@state(to)}",
+    words: "s{states[0]}{aside(comment)}{later.map(state => " to s{state}").join("")}",
+    states,
+    is_compound: true,
+  }
+}
+
+fn Character.measure(self, positions: [Int], has_extremes: Bool) -> Meaning {
+  all = @numerals()
+  normal = positions.map(at => all[at])
+  has_minus = normal[0].starts_with("-")
+  var code = normal.join("-"), words = normal.join(if has_minus { " to " } else { "–" })
+  if has_extremes {
+    (low, high) = (all[0], all[5])
+    code = "({low}-){code}(-{high})"
+    words = if has_minus { "({low} to) {words} (to {high})" } else { "({low}–){words}(–{high})" }
   }
 
-  text.add("\n*CHARACTER LIST")
-  for number in 1..=4 {
-    text.add("\n#{number}. f{number}/ 1. s1 {aside}/ 2. s2/ {aside} 3. s3/ 4. s4/")
+  Meaning { code, words: if @kind is :real { "{words} mm long" } else { words } }
+}
+
+// `before` comes before the comma, and `after` follows each choice.
+data Coding { before: Comment?, first: Choice, second: Choice?, after: Comment? }
+
+// What an item says of one character.
+data Value {
+  code: Text,
+  words: Text,
+  states: List<Int>,
+  is_plain: Bool,
+  is_lone_dash: Bool = false,
+}
+
+fn is_special(choice: Choice) -> Bool { choice is :variable | :unknown | :no }
+
+fn Character.value(self, coding: Coding) -> Value {
+  choices: List<Choice> = if coding.second is some(second) {
+    [coding.first, second]
+  } else {
+    [coding.first]
   }
 
-  text.add("\n*ITEM DESCRIPTIONS\n# A/")
-  for index, maybe in codings {
-    coding = maybe else continue
-    text.add(" {index + 1},{coding.choices().map(code_of).join("/")}{comment_of(coding.comment)}")
+  if @kind is :text and not choices.all(is_special) {
+    text = coding.before else Comment { pieces: [] }
+    return Value { code: text.code(), words: " {text.words()}", states: [], is_plain: false }
+  }
+
+  meanings = choices.map(choice => @meaning(choice))
+  joiner = if meanings.any(meaning => meaning.is_compound) { ", or" } else { " or" }
+  codes = meanings.map(meaning => meaning.code + code_of(coding.after))
+  phrases = meanings.map(meaning => " {meaning.words}{aside(coding.after)}")
+  Value {
+    code: "{code_of(coding.before)},{codes.join("/")}",
+    words: aside(coding.before) + phrases.join(joiner),
+    states: meanings.flat_map(meaning => meaning.states),
+    is_plain: not choices.any(is_special),
+    is_lone_dash: choices == [:no],
+  }
+}
+
+fn Character.sentence(self, number: Int, value: Value) -> Text {
+  is_clear = value.is_plain and @kind is not :integer
+  colon = if @kind is :text { ":" } else { "" }
+  "F{number}{if is_clear { "" } else { aside(@comment) }}{colon}{value.words}."
+}
+
+data Dependency { controller: Index, from: Pick, to: Pick, dependent: Index, comment: Comment? }
+
+data Item { author: Comment?, codings: [Coding?; 5] }
+
+data DataSet { characters: [Character; 5], drawn_rules: List<Dependency>, item: Item }
+
+// Each goes from an earlier character to a later one, so that they can't go in a circle.
+fn DataSet.rules(self) -> List<Dependency> {
+  @drawn_rules.filter(
+    rule => rule.controller < rule.dependent and @characters[rule.controller].has_states()
+  )
+}
+
+fn DataSet.specifications(self) -> Text {
+  var text = "*CHARACTER TYPES"
+  for index, character in @characters { text.add(" {index + 1},{character.kind.type_code}") }
+  for rule in @rules() {
+    states = @characters[rule.controller].range(rule.from, rule.to).sorted()
+    text.add("\n*DEPENDENT CHARACTERS {rule.controller + 1},{states[0]}-{states[states.size - 1]}")
+    text.add(":{rule.dependent + 1} {code_of(rule.comment)}")
   }
 
   text
 }
 
-test "a report agrees with the model" (
-  codings: [Coding?; 4],
-  drawn: List<Dependency>,
-  noise: List<Piece>,
-) {
-  rules = drawn.filter(rule => rule.dependent() <= 4)
-  var sentences = List<Text>(), warned = List<Text>()
-  for index, maybe in codings {
-    coding = maybe else continue
-    if is_omitted(index + 1, codings, rules) {
-      if coding.choices() != [:no] {
-        warned.push("A: omitted character {index + 1} 'f{index + 1}'")
-      }
+fn DataSet.rules_out(self, controller: Index, state: Int, dependent: Index) -> Bool {
+  @rules().any(rule => {
+    rule.controller == controller
+      and rule.dependent == dependent
+      and @characters[controller].range(rule.from, rule.to).has(state)
+  })
+}
 
-      continue
+// The controllers whose every possible state rules the character out.
+fn DataSet.causes(self, dependent: Index, values: [Value?]) -> List<Index> {
+  controllers = @rules().filter(rule => rule.dependent == dependent).map(rule => rule.controller)
+  Set.of(controllers).keys().filter(controller => {
+    possible = values[controller]?.states else @characters[controller].states()
+    possible.all(state => @rules_out(controller, state, dependent))
+      or not @causes(controller, values).is_empty()
+  })
+}
+
+fn DataSet.title(self, index: Index) -> Text {
+  "character {index + 1} 'f{index + 1}{aside(@characters[index].comment)}'"
+}
+
+// A warning may name any of the controllers that rule its character out.
+data Warning { place: Place, messages: List<Text> }
+
+data Expected {
+  items: Text = "*ITEM DESCRIPTIONS",
+  descriptions: List<Description> = [],
+  warnings: List<Warning> = [],
+}
+
+fn Expected.add_item(edit self, set: DataSet, item: Item) {
+  name = "A{item.author.map(author => " {author.words()}") else ""}"
+  @items.add("\n# A {code_of(item.author)}/")
+  values = List.filled_by(
+    5,
+    index => item.codings[index].map(coding => set.characters[index].value(coding)),
+  )
+
+  var sentences = List<Text>()
+  for index, maybe in values {
+    value = maybe else continue
+    place = Place { file: "items", line: @items.count("\n") + 2 }
+    @items.add("\n{index + 1}{value.code}")
+    causes = set.causes(index, values)
+    if causes.is_empty() {
+      sentences.push(set.characters[index].sentence(index + 1, value))
+    } else if not value.is_lone_dash {
+      start = "{name}: omitted {set.title(index)}, which is coded but is ruled out by "
+      @warnings.push(Warning { place, messages: causes.map(cause => start + set.title(cause)) })
     }
-
-    is_compound = coding.choices().any(choice => choice is :both(_, _) | :range(_, _))
-    value = coding.choices().map(words_of).join(if is_compound { ", or " } else { " or " })
-    sentences.push(
-      "F{index + 1} {value} (x{coding.comment.map(piece => piece.printed).join("x")}x)."
-    )
   }
 
-  found =
-    report.describe([File { name: "f", contents: data_set(codings, rules, noise).into_bytes() }])
-  expect found.descriptions == [report.Description { name: "A", paragraph: sentences.join(" ") }]
-  expect found.warnings.map(warning => copy warning.message.cut(',').0) == warned
+  @descriptions.push(Description { name, paragraph: sentences.join(" ") })
+}
+
+test "a report agrees with the model" (set: DataSet) {
+  var expected = Expected {}, list = "*CHARACTER LIST"
+  for index, character in set.characters { list.add(character.code(index + 1)) }
+  expected.add_item(set, set.item)
+
+  found = report.describe([
+    File { name: "specs", contents: set.specifications().into_bytes() },
+    File { name: "items", contents: expected.items.bytes },
+    File { name: "chars", contents: list.bytes },
+  ])
+  expect found.descriptions == expected.descriptions
+  expect found.warnings.map(warning => warning.place)
+    == expected.warnings.map(warning => warning.place)
+  for at, warning in found.warnings { expect expected.warnings[at].messages.has(warning.message) }
 }
