@@ -36,7 +36,8 @@ table Kind | type_code: Str | state_count: Int {
 }
 
 // `hidden` goes in its states or its unit, where it's never printed.
-data Character { kind: Kind, comment: Comment?, hidden: Comment? }
+data Character { kind: Kind, comment: Comment?, hidden: Comment?, implicit: Implicit? }
+data Implicit { if_missing: Pick, if_bare: Pick? }
 
 fn Character.has_states(self) -> Bool { @kind.state_count > 0 }
 fn Character.state(self, pick: Pick) -> Int { pick % @kind.state_count + 1 }
@@ -130,8 +131,9 @@ fn Character.measure(self, positions: [Int], has_extremes: Bool) -> Meaning {
   Meaning { code, words: if @kind is :real { "{words} mm long" } else { words } }
 }
 
-// `before` comes before the comma, and `after` follows each choice.
-data Coding { before: Comment?, first: Choice, second: Choice?, after: Comment? }
+// `before` comes before the comma, and `after` follows each choice. With no choice, there's no
+// comma.
+data Coding { before: Comment?, first: Choice?, second: Choice?, after: Comment? }
 
 // What an item says of one character.
 data Value {
@@ -145,15 +147,18 @@ data Value {
 fn is_special(choice: Choice) -> Bool { choice is :variable | :unknown | :no }
 
 fn Character.value(self, coding: Coding) -> Value {
-  choices: List<Choice> = if coding.second is some(second) {
-    [coding.first, second]
-  } else {
-    [coding.first]
+  choices = [coding.first, coding.second].filter_map(choice => choice)
+  needed = coding.before else Comment { pieces: [] }
+  if @kind is :text and (choices.is_empty() or not choices.all(is_special)) {
+    return Value { code: needed.code(), words: " {needed.words()}", states: [], is_plain: false }
   }
 
-  if @kind is :text and not choices.all(is_special) {
-    text = coding.before else Comment { pieces: [] }
-    return Value { code: text.code(), words: " {text.words()}", states: [], is_plain: false }
+  if choices.is_empty() {
+    if @has_states() and @implicit is some(implicit) and implicit.if_bare is some(pick) {
+      return Value { ..@lone(:one(pick), coding.before), code: code_of(coding.before) }
+    }
+
+    return Value { ..@lone(:unknown, needed), code: needed.code() }
   }
 
   meanings = choices.map(choice => @meaning(choice))
@@ -169,43 +174,81 @@ fn Character.value(self, coding: Coding) -> Value {
   }
 }
 
+fn Character.lone(self, choice: Choice, after: Comment?) -> Value {
+  @value(Coding { before: none, first: choice, second: none, after })
+}
+
+fn Character.implicit_value(self) -> Value? {
+  if @has_states() { @lone(:one((try @implicit).if_missing), none) } else { none }
+}
+
 fn Character.sentence(self, number: Int, value: Value) -> Text {
   is_clear = value.is_plain and @kind is not :integer
   colon = if @kind is :text { ":" } else { "" }
   "F{number}{if is_clear { "" } else { aside(@comment) }}{colon}{value.words}."
 }
 
-data Dependency { controller: Index, from: Pick, to: Pick, dependent: Index, comment: Comment? }
+type Directive = dependent | inapplicable | applicable
 
-data Item { author: Comment?, codings: [Coding?; 5] }
+// It names a range of states, and perhaps one more.
+data Dependency {
+  directive: Directive,
+  controller: Index,
+  from: Pick,
+  to: Pick,
+  also: Pick?,
+  dependent: Index,
+  comment: Comment?,
+}
 
-data DataSet { characters: [Character; 5], drawn_rules: List<Dependency>, item: Item }
+data Item { is_variant: Bool, author: Comment?, codings: [Coding?; 5] }
 
-// Each goes from an earlier character to a later one, so that they can't go in a circle.
+data DataSet {
+  characters: [Character; 5],
+  top: Index,  // The character that nothing controls.
+  drawn_rules: List<Dependency>,
+  first_item: Item,
+  other_items: List<Item>,
+}
+
+// Each leads further down from the top, so that they can't go in a circle.
 fn DataSet.rules(self) -> List<Dependency> {
-  @drawn_rules.filter(
-    rule => rule.controller < rule.dependent and @characters[rule.controller].has_states()
-  )
+  @drawn_rules.filter(rule => {
+    (rule.controller - @top).floor_mod(5) < (rule.dependent - @top).floor_mod(5)
+      and @characters[rule.controller].has_states()
+  })
 }
 
 fn DataSet.specifications(self) -> Text {
-  var text = "*CHARACTER TYPES"
-  for index, character in @characters { text.add(" {index + 1},{character.kind.type_code}") }
+  var text = ""
+  for index, character in @characters {
+    text.add("\n*CHARACTER TYPES {index + 1},{character.kind.type_code}")
+    if character.has_states() and character.implicit is some(implicit) {
+      text.add("\n*IMPLICIT VALUES {index + 1},{character.state(implicit.if_missing)}")
+      if implicit.if_bare is some(pick) { text.add(":{character.state(pick)}") }
+    }
+  }
+
   for rule in @rules() {
-    states = @characters[rule.controller].range(rule.from, rule.to).sorted()
-    text.add("\n*DEPENDENT CHARACTERS {rule.controller + 1},{states[0]}-{states[states.size - 1]}")
-    text.add(":{rule.dependent + 1} {code_of(rule.comment)}")
+    controller = @characters[rule.controller]
+    (a, b) = (controller.state(rule.from), controller.state(rule.to))
+    text.add("\n*{rule.directive.name.upper_ascii()} CHARACTERS {rule.controller + 1},")
+    if rule.also is some(pick) { text.add("{controller.state(pick)}/") }
+    text.add("{min(a, b)}-{max(a, b)}:{rule.dependent + 1} {code_of(rule.comment)}")
   }
 
   text
 }
 
+fn Dependency.names(self, controller: Character, state: Int) -> Bool {
+  controller.range(@from, @to).has(state) or @also.map(pick => controller.state(pick)) == state
+}
+
 fn DataSet.rules_out(self, controller: Index, state: Int, dependent: Index) -> Bool {
-  @rules().any(rule => {
-    rule.controller == controller
-      and rule.dependent == dependent
-      and @characters[controller].range(rule.from, rule.to).has(state)
-  })
+  relevant = @rules().filter(rule => rule.controller == controller and rule.dependent == dependent)
+  naming = relevant.filter(rule => rule.names(@characters[controller], state))
+  if naming.is_empty() { return relevant.any(rule => rule.directive is :applicable) }
+  naming.any(rule => rule.directive is not :applicable)
 }
 
 // The controllers whose every possible state rules the character out.
@@ -229,37 +272,48 @@ data Expected {
   items: Text = "*ITEM DESCRIPTIONS",
   descriptions: List<Description> = [],
   warnings: List<Warning> = [],
+  main_values: List<Value?>? = none,  // Those of the last item that wasn't a variant.
 }
 
 fn Expected.add_item(edit self, set: DataSet, item: Item) {
-  name = "A{item.author.map(author => " {author.words()}") else ""}"
-  @items.add("\n# A {code_of(item.author)}/")
-  values = List.filled_by(
-    5,
-    index => item.codings[index].map(coding => set.characters[index].value(coding)),
-  )
+  inherited = if item.is_variant { copy @main_values } else { none }
+  label = "A{@descriptions.size}"
+  name = "{label}{item.author.map(author => " {author.words()}") else ""}"
+  @items.add("\n#{if inherited is none { "" } else { "+" }} {label} {code_of(item.author)}/")
+
+  var values = List<Value?>(), places = Map<Int, Place>()
+  for index, character in set.characters {
+    if item.codings[index] is some(coding) {
+      value = character.value(coding)
+      places[index] = Place { file: "items", line: @items.count("\n") + 2 }
+      @items.add("\n{index + 1}{value.code}")
+      values.push(value)
+    } else {
+      values.push(if inherited is some(main) { main[index] } else { character.implicit_value() })
+    }
+  }
 
   var sentences = List<Text>()
   for index, maybe in values {
     value = maybe else continue
-    place = Place { file: "items", line: @items.count("\n") + 2 }
-    @items.add("\n{index + 1}{value.code}")
     causes = set.causes(index, values)
     if causes.is_empty() {
       sentences.push(set.characters[index].sentence(index + 1, value))
-    } else if not value.is_lone_dash {
+    } else if places.get(index) is some(place) and not value.is_lone_dash {
       start = "{name}: omitted {set.title(index)}, which is coded but is ruled out by "
       @warnings.push(Warning { place, messages: causes.map(cause => start + set.title(cause)) })
     }
   }
 
+  if inherited is none { @main_values = values }
   @descriptions.push(Description { name, paragraph: sentences.join(" ") })
 }
 
 test "a report agrees with the model" (set: DataSet) {
   var expected = Expected {}, list = "*CHARACTER LIST"
   for index, character in set.characters { list.add(character.code(index + 1)) }
-  expected.add_item(set, set.item)
+  expected.add_item(set, set.first_item)
+  for item in set.other_items { expected.add_item(set, item) }
 
   found = report.describe([
     File { name: "specs", contents: set.specifications().into_bytes() },
