@@ -26,6 +26,17 @@ test "a warning goes to standard error, and doesn't stop the run" with scenarios
   })
 }
 
+test "every warning is printed, each with its own file and line" with scenarios {
+  with_tool(() => {
+    input = "*DEP CHA 1,1:2 *ITE DES\n# Bee/ 1,1\n2,2"
+    reason = "omitted character 2 'wings', which is coded but is ruled out by character 1 'wings'"
+    expect run_command("chars items -", input: input) == CommandResult {
+      stdout: "Fly\n  Wings present.\n\nFlea\n  Wings absent.\n\nBee\n  Wings present.\n",
+      stderr: "items:2: warning: Fly: {reason}\n-:3: warning: Bee: {reason}\n",
+    }
+  })
+}
+
 test "a mistake in the data prints no description" with scenarios {
   with_tool(() => {
     expect run_command("chars items -", input: "*ITEM DESCRIPTIONS\n# Bee/\n1,3") == CommandResult {

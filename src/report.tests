@@ -91,6 +91,8 @@ test "a character is kept if any possible state allows it, even in the middle of
 test "applicable states add up" {
   expect outcome(insects + "*APP CHA 1,2:2 1,3:2", "#A/ 1,3 2,2")
     == "A: Wings vestigial. Spots present."
+  expect outcome(insects + "*APP CHA 1,2:2 1,3:2", "#A/ 1,2 2,2")
+    == "A: Wings small. Spots present."
 }
 
 test "what depends on an omitted character is omitted too" {
