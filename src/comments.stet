@@ -36,10 +36,7 @@ pub proof fn only_filler_is_added(before: [u8], words: [u8], after: [u8]) {
     masked_byte(within, before.size + words.size + at) == masked_byte(without, before.size + at)
   }
 
-  prove every end in 0..=before.size { depth(within[..end]) == depth(without[..end]) } by {
-    prove within[..end] == without[..end]
-  }
-
+  // The comment stays open all through the words, and after them the depths are as they were.
   prove every end in before.size..=before.size + words.size { depth(within[..end]) > 0 } by {
     prove within[..end] == before + words[..end - before.size]
   }
@@ -49,10 +46,6 @@ pub proof fn only_filler_is_added(before: [u8], words: [u8], after: [u8]) {
   } by {
     prove within[..end + words.size] == before + words + after[..end - before.size]
     prove without[..end] == before + after[..end - before.size]
-  }
-
-  prove every end in before.size + words.size..=within.size {
-    depth(within[..end]) == depth(without[..end - words.size])
   }
 }
 

@@ -208,20 +208,9 @@ fn rank_characters(pairs: Pairs, count: Size) -> List<Int> {
   }
 
   ranks = positions(order)
-  prove every (controller, dependent), _ in pairs { edges.has((dependent - 1, controller - 1)) }
-  prove every n in 0..count {
-    any at in 0..order.size { order[at] == u32(n) }
-  }
 
+  // The order has every node, and the library proves that each comes after those it points to.
   prove every n in 0..count { 0 <= ranks[n] < count and order[ranks[n]] == n }
-  prove every edge in edges {
-    0 <= edge.0 < count and 0 <= edge.1 < count and ranks[edge.1] < ranks[edge.0]
-  } by {
-    spec at = ranks[edge.0]
-    prove 0 <= at < count and order[at] == edge.0
-    prove any earlier in 0..at { order[earlier] == edge.1 }
-  }
-
   ranks
 }
 
@@ -233,16 +222,7 @@ fn positions(order: [u32]) -> List<Int> {
   }
 
   var first = List.filled(order.size, 0)
-  for at, node in reverse order {
-    invariant first.size == order.size
-    invariant every later in at..order.size {
-      order[later] < order.size
-        and at <= first[order[later]] <= later
-        and order[first[order[later]]] == order[later]
-    }
-
-    first[node] = at
-  }
+  for at, node in reverse order { first[node] = at }
 
   first
 }

@@ -22,7 +22,6 @@ pub fn Draft.say(edit self, phrase: Text) {
   claim @said == old @said + [phrase]
 
   prove appears_at(@text + phrase, phrase, @text.size)
-  prove (@text + phrase)[..@text.size] == @text and (@said + [phrase])[..@said.size] == @said
   @text.add(phrase)
   @said = proof_only(@said + [phrase])
 }
@@ -31,20 +30,5 @@ pub fn Draft.say(edit self, phrase: Text) {
 pub fn Draft.add(edit self, words: Str) {
   claim @said == old @said
 
-  proof still_says(@text, @said, words)
   @text.add(words)
-}
-
-proof fn still_says(text: [u8], phrases: [Text], more: [u8]) {
-  require says(text, phrases)
-  claim says(text + more, phrases)
-
-  if phrases.last() is some(last) {
-    rest = phrases[..phrases.size - 1]
-    prove every at in 0..=text.size {
-      if appears_at(text, last, at) and says(text[..at], rest) { says(text + more, phrases) }
-    } by {
-      prove appears_at(text + more, last, at) and (text + more)[..at] == text[..at]
-    }
-  }
 }

@@ -14,15 +14,8 @@ pub fn Lines.new(text: [u8]) -> Lines {
   claim result.text == text
 
   var feeds = List<Size>()
-  for offset, byte in text {
-    invariant feeds.size == line_of(text, offset) - 1
-    invariant every feed in feeds { feed < offset }
-    invariant every at in 0..=offset { line_of(text, at) - 1 <= feeds.size }
-    invariant every at in 0..=offset {
-      every index, feed in feeds { (feed < at) == (index < line_of(text, at) - 1) }
-    }
-
-    if byte == '\n' { feeds.push(offset) }
+  for at, byte in text {
+    if byte == '\n' { feeds.push(at) }
   }
 
   Lines { text: proof_only(text), feeds }

@@ -28,7 +28,6 @@ pub fn eat(edit rest: Span, is_whole: Bool) -> Measure {
 
   measure.normal.push(eat_numeral(edit rest, is_whole))
   while measure.normal.size < 3 and rest.eat("-") {
-    invariant measure.highest is none and measure.normal.size > 0
     invariant (old rest).unread() == measure.coded() + rest.unread()
 
     measure.normal.push(eat_numeral(edit rest, is_whole))

@@ -57,7 +57,8 @@ fn describe_taxon(
   claim earlier.is_prefix_of(warnings) and warnings.size == earlier.size + chosen.contradicted.size
   claim every at, attribute in chosen.contradicted {
     warnings[earlier.size + at].place == attribute.place
-      and warnings[earlier.size + at].message.contains(list[attribute.character - 1].title())
+      and list.get(attribute.character - 1) is some(character)
+      and warnings[earlier.size + at].message.contains(character.title())
   }
 
   omitted = applicability.ruled_out(rules, taxon.attributes)

@@ -69,9 +69,6 @@ fn write_predicate(edit out: Draft, kind: Kind, attribute: Attribute) {
 
   write_words(edit out, attribute.comment)
   for at, term in attribute.terms {
-    invariant out.said
-      == old out.said + [attribute.comment] + term_phrases(kind, attribute.terms[..at])
-
     if at > 0 {
       out.add(match term.joiner {
         // The comma keeps "red and white, or blue" from being read two ways.

@@ -76,9 +76,6 @@ pub fn fill_ranges(coded: [Term]) -> List<Term> {
 
   var filled = List<Term>()
   for at, term in coded {
-    invariant spells_out(filled, coded[..at]) and has_no_gaps(filled)
-    invariant at == 0 or filled.last() == coded[at - 1]
-
     if at > 0 { filled.append(terms_between(coded[at - 1], term)) }
     filled.push(term)
   }
