@@ -38,4 +38,9 @@
   "and/or" is ordinary text. `#` and `*` have their meaning only at the start of a word.
 - A `#` inside an ignored directive, such as `*COMMENT`, gets a warning, since it may be a taxon that
   was meant to be read.
+- A mistake in a phrase or an attribute is reported at the line of the word that's wrong, and one
+  about a whole taxon at its `#`. Only a line feed ends a line. Data with no characters or no taxa
+  has no line to report.
+- A comment that's empty or blank can't stand for a value, a name, a feature or a state.
+- If two settings give a character different types or implicit values, the later one counts.
 - Control characters in the data are printed as U+FFFD.

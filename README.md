@@ -64,19 +64,59 @@ dependents are omitted too.
 
 ## What's proved, and what's tested
 
-Proved, for every input:
-- Before a file is parsed, exactly the bytes inside its comments are hidden, at any depth. That step
-  fails only if the brackets don't pair up, and then it always does.
-- Once a range of states is read, it stands for both its ends and every state between them, and for
-  no others.
-- Given the rules and a taxon's values, a character is omitted if and only if one of its controllers
-  is omitted too, or has no possible state that allows it.
-- Each value that an item codes is chosen either for the description or for a warning, unless it's
-  a lone `-` for an omitted character.
+The proofs cover every input, for calls that return. Each is about one step. The parsers as a whole,
+and the code that passes one step's answer to the next, are only tested.
 
-Only tested: the parsers, including that they decide by the text with its comments hidden; turning
-directives into rules; implicit values and variants; the wording and order of what's printed; and
-error messages. Besides examples, whole reports are compared with a simple model on generated data
-sets whose comments are full of punctuation. Other tests damage the input, and run a million
-attributes and a comment that's nested a million deep. Indexes and arithmetic that the compiler
-couldn't prove are checked at run time. It hasn't been compared with other DELTA programs.
+**Comments**
+- Proved: exactly the bytes inside a file's comments are hidden before it's parsed, at any depth,
+  and that step fails if and only if the brackets don't pair up. Writing more into a comment only
+  adds hidden bytes. The compiler checks that just two functions can see them: one turns text into
+  prose, and the other quotes a word in an error.
+- Only tested: that those two functions' words are just printed. A generated comment is put at every
+  position of a data set, and has to change nothing but its own words.
+
+**Ranges**
+- Proved: a range of states stands for both its ends and each state between them, once and in order,
+  and for no others. No attribute can exist with a gap in a range. A range in a directive has every
+  number from one end to the other.
+- Only tested: reading the digits and the `-`, `&` and `/` between them.
+
+**Omission**
+- Proved: once the dependency settings are read, there's a rule for just the pairs of characters
+  that they link. It covers all of the controller's states, and rules out just what the settings do
+  together, with the complement for `*APPLICABLE CHARACTERS`. Rules in a circle are refused.
+- Proved: a character is omitted if and only if one of its controllers is omitted too, or has no
+  possible state that allows it. No smaller set of omissions would heed the rules.
+- Only tested: reading the settings, including which directive each came from, and that rules with
+  no circle are accepted. That's tried on every way to link four characters to each other.
+
+**What's described, and what's warned of**
+- Proved: a taxon keeps every attribute that's read for it. Implicit and inherited values only fill
+  its gaps, and are marked as such.
+- Proved: the values that aren't omitted are described, each once and in the characters' order.
+  Their paragraph has all of their states, numbers, units and comments, in order.
+- Proved: each omitted value gets one warning, which has its place and names its character, unless
+  it's implicit, inherited or a lone `-`. Then it gets none, and nor does a value that's described.
+- Only tested: which item a variant inherits from, and that this comes before implicit values; the
+  rest of the wording, including features and "or", "and" and "to"; which controller a warning
+  names; and the wrapping and printing of every paragraph and warning.
+
+**Numbers**
+- Proved: a numeric value holds exactly the signs, digits and points that were read, and its
+  paragraph has each of its numbers unchanged.
+- Only tested: the dashes and parentheses around them, and the checks that they're whole or go from
+  low to high.
+
+**Mistakes**
+- Proved: the file and line that are given for a parser's position are right. No description is
+  printed until all the data has been accepted, and refused data ends with a message and exit code
+  1.
+- Only tested: that each mistake is noticed, that the position is the mistake's own, the message's
+  text, and the lines of unpaired brackets and bad UTF-8. Over 40 mistakes are planted, one at a
+  time, in three files with generated layouts.
+
+Whole reports are also compared with a simple model, on generated data sets. Those have several
+taxa, variants, implicit values, numbers, text, all three dependency directives, and comments that
+are full of punctuation. Other tests damage the input, and run a million attributes and a comment
+that's nested a million deep. Indexes and arithmetic that the compiler couldn't prove are checked at
+run time. It hasn't been compared with other DELTA programs.
