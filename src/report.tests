@@ -135,3 +135,10 @@ test "a variant inherits from its main item, and not from another variant" {
       """
   expect outcome(insects, "#+B/") == "error: the variant B has to follow a main item"
 }
+
+test "an attribute that follows a *COMMENT in the middle of an item gets a warning" {
+  expect outcome(insects + "*IMP VAL 1,1", "#A/ 2,2\n*COMMENT checked again\n1,3") == """
+    A: Wings absent. Spots present.
+    3: '1,3' is part of a *COMMENT, so it isn't read
+    """
+}
