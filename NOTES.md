@@ -36,8 +36,9 @@
   character, rules that depend on each other in a circle, and data with no characters or no taxa.
 - A slash ends a name, a feature, a state or a unit only before a blank, a comment or the end, so
   "and/or" is ordinary text. `#` and `*` have their meaning only at the start of a word.
-- A `#` inside an ignored directive, such as `*COMMENT`, gets a warning, since it may be a taxon that
-  was meant to be read.
+- An ignored directive, such as `*COMMENT`, runs to the next `*`. So its first `#` gets a warning,
+  and so does each word before that which may be data: one like `3,1` anywhere, a lone number after
+  items, and a closing slash after a character list. Text in angle brackets gets none.
 - A mistake in a phrase or an attribute is reported at the line of the word that's wrong, and one
   about a whole taxon at its `#`. Only a line feed ends a line. Data with no characters or no taxa
   has no line to report.

@@ -1,5 +1,5 @@
 // Splits a file into its directives, such as `*CHARACTER LIST` and the data that follows it.
-import ./source { Problem, Source, Span }
+import ./source { Problem, Source, Span, digits }
 
 // An ignored directive is accepted, but has no bearing on a description.
 pub table Name             | phrase: Str                | is_ignored: Bool {
@@ -24,7 +24,7 @@ pub data Directive { name: Name, body: Span }
 pub const capitals = ascii_set_where(c => c is 'A'..='Z')
 
 pub fn read(source: Source, edit warnings: List<Problem>) -> List<Directive> {
-  var rest = source.span(), directives = List<Directive>()
+  var rest = source.span(), directives = List<Directive>(), last_read: Name? = none
   rest.skip_blanks_and_comments()
   while not rest.is_empty() {
     if not rest.eat("*") { fail rest.expected("a directive such as *CHARACTER LIST") }
@@ -35,11 +35,14 @@ pub fn read(source: Source, edit warnings: List<Problem>) -> List<Directive> {
     }
 
     body = after_phrase(body, name.phrase) else panic("the phrase just matched")
-    if name.is_ignored and first_entry(body) is some(entry) {
-      warnings.push(entry.problem("this '#' is part of a *{name.phrase}, so it isn't read"))
+    directive = Directive { name, body }
+    if name.is_ignored {
+      warnings.append(unread_data(directive, interrupted: last_read))
+    } else {
+      last_read = name
     }
 
-    directives.push(Directive { name, body })
+    directives.push(directive)
   }
 
   directives
@@ -66,10 +69,44 @@ fn unsupported(take body: Span) -> Problem {
   start.problem("*{name.trim()} isn't supported, so it's skipped")
 }
 
-// Finds what looks like a character or a taxon.
-fn first_entry(take body: Span) -> Span? {
-  _ = body.eat_until_mark('#')
-  if body.is_empty() { none } else { body }
+// An ignored directive runs to the next `*`, and so takes in any data that follows it. This warns
+// of each word that may be data, as far as the first `#`.
+fn unread_data(ignored: Directive, interrupted: Name?) -> List<Problem> {
+  why = "is part of a *{ignored.name.phrase}, so it isn't read"
+  var entries_part = ignored.body, warnings = List<Problem>()
+  var text = entries_part.eat_until_mark('#')
+  text.skip_blanks_and_comments()
+  if ignored.name is not :comment | :show { skip_count(edit text) }
+  while not text.is_empty() {
+    word = text.eat_word()
+    if may_be_data(word, interrupted) {
+      warnings.push(word.problem("'{word.prose(:in_parentheses)}' {why}"))
+    }
+
+    text.skip_blanks_and_comments()
+  }
+
+  if not entries_part.is_empty() { warnings.push(entries_part.problem("this '#' {why}")) }
+  warnings
+}
+
+// Skips the 2000 of `*DATA BUFFER SIZE 2000`.
+fn skip_count(edit text: Span) {
+  var after = text
+  _ = after.eat_while(digits)
+  after.skip_blanks_and_comments()
+  if after.peek() != ',' { text = after }
+}
+
+// `3,1` and `3-5,RN` count anywhere. A lone number and a closing slash are common in prose, so they
+// only count where they would have been read: as an attribute, and as a state or a unit.
+fn may_be_data(take word: Span, interrupted: Name?) -> Bool {
+  if interrupted == Name.character_list and word.has_phrase_end() { return true }
+  if word.eat_while(digits).is_empty() { return false }
+  if interrupted == Name.item_descriptions and word.is_all_comments() { return true }
+  if word.eat("-") { _ = word.eat_while(digits) }
+  _ = word.eat_comments()
+  word.eat(",") and not word.is_empty()
 }
 
 // Returns the parts that follow each `#` in the directives with this name.

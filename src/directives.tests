@@ -39,3 +39,16 @@ test "a taxon that follows any ignored directive gets a warning" {
   expect outline("*{phrase} 20\n# Rosa/")
     .ends_with("; this '#' is part of a *{phrase}, so it isn't read")
 }
+
+test "ordinary prose in an ignored directive gets no warning" {
+  expect outline("*SHOW Revised July 3, 1996 *CHA TYP 1,RN *COMMENT 2 more at http://a.example/")
+    == "show; character_types; comment"
+  expect outline("*CHA LIS *COMMENT 20 and/or more *ITE DES *COMMENT 3-JUL-96, 2nd try <1,000>")
+    == "character_list; comment; item_descriptions; comment"
+}
+
+test "settings get a warning when their directive's star is hidden in an ignored one" {
+  before_star = each("", "\n\u{feff}", "\n\u{a0}")
+  expect outline("*SHOW done{before_star}*DEP CHA 1,1:2")
+    == "show; '1,1:2' is part of a *SHOW, so it isn't read"
+}

@@ -154,7 +154,23 @@ fn Span.begins_word(self, ahead: Size) -> Bool {
     or before == '>'
 }
 
-// Eats a phrase and the slash that ends it. A slash inside a word, as in "and/or", doesn't end one.
+// Eats up to the next blank that's outside a comment.
+pub fn Span.eat_word(edit self) -> Span { @eat_bytes(@masked().cut_in(blanks).0.size) }
+
+// A slash inside a word, as in "and/or", doesn't end a phrase.
+fn Span.is_phrase_end(self, ahead: Size) -> Bool {
+  @peek(ahead) == '/' and (@peek(ahead + 1) is not some(next) or next.is_space() or next == '<')
+}
+
+pub fn Span.has_phrase_end(self) -> Bool {
+  for at in 0..@end - @start {
+    if @is_phrase_end(at) { return true }
+  }
+
+  false
+}
+
+// Eats a phrase and the slash that ends it.
 pub fn Span.eat_phrase(edit self, what: Str) -> Span {
   for at, byte in @masked() {
     // Otherwise the states "1. <5 mm/ 2. >5 mm/" would quietly become one, "5 mm".
@@ -163,7 +179,7 @@ pub fn Span.eat_phrase(edit self, what: Str) -> Span {
       fail @problem("'<' and '>' mark a comment, so write 'less than' and 'more than' in words")
     }
 
-    if byte == '/' and (@peek(at + 1) is not some(next) or next.is_space() or next == '<') {
+    if @is_phrase_end(at) {
       phrase = @eat_bytes(at)
       @start += 1
       return phrase
