@@ -36,3 +36,8 @@ test "only a mark that's outside comments and begins a word is found" {
   expect rest.eat_until_mark('#').prose(:unbracketed) == "a#b c #d"
   expect rest.eat("#e") and rest.is_empty()
 }
+
+test "a file whose lines end with only a carriage return has its mistakes at their own lines" {
+  expect problem_in("a\rb\r<c\r") == "3: this comment's '<' is never closed"
+  expect problem_in(['a', '\r', 0x8e, '\r']) == "2: this line isn't UTF-8"
+}
