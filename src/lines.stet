@@ -1,7 +1,14 @@
 // Finds the line that a byte of a file is on, without counting from the top each time.
 
-// Lines are counted from 1, and each ends with a line feed.
-pub spec fn line_of(text: [u8], at: Int) -> Int { 1 + text[..at].count(byte => byte == '\n') }
+// Lines are counted from 1. Each ends with LF, CR LF or CR, which is part of it.
+pub spec fn line_of(text: [u8], at: Int) -> Int {
+  if at <= 0 or at > text.size { return 1 }
+  line_of(text, at - 1) + match (text[at - 1], text.get(at)) {
+    ('\r', some('\n')) => 0
+    ('\r' | '\n', _) => 1
+    else => 0
+  }
+}
 
 pub type Lines { pub readonly text: ProofOnly<List<u8>>, feeds: List<Size> }
   claim @feeds.size == line_of(@text, @text.size) - 1

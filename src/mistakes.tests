@@ -74,6 +74,7 @@ table Gap    | text: Str {
   space      | " "
   line_feed  | "\n"
   windows    | "\r\n"
+  old_mac    | "\r"
   blank_line | " \n\n\t"
 }
 
@@ -89,6 +90,8 @@ fn Layout.fill(self, template: Str) -> Text {
   text
 }
 
+pub fn line_end_count(text: Str) -> Int { text.count("\n") + text.count("\r") - text.count("\r\n") }
+
 // Returns the files with the mistake in them, and the place of its `^`.
 fn planted(mistake: Mistake, layout: Layout) -> (List<File>, Place) {
   var files = List<File>(), places = List<Place>()
@@ -96,7 +99,7 @@ fn planted(mistake: Mistake, layout: Layout) -> (List<File>, Place) {
     (name, template) = sound[(index + layout.first_file) % sound.size]
     text = layout.fill(template.replace(mistake.right, mistake.wrong))
     if text.cut('^') is (before, some(_)) {
-      places.push(Place { file: name, line: before.count("\n") + 1 })
+      places.push(Place { file: name, line: line_end_count(before) + 1 })
     }
 
     files.push(File { name, contents: text.replace("^", "").into_bytes() })
