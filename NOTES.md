@@ -40,8 +40,8 @@
   and so does each word before that which may be data: one like `3,1` anywhere, a lone number after
   items, and a closing slash after a character list. Text in angle brackets gets none.
 - A mistake in a phrase or an attribute is reported at the line of the word that's wrong, and one
-  about a whole taxon at its `#`. Only a line feed ends a line. Data with no characters or no taxa
-  has no line to report.
+  about a whole taxon at its `#`. A line ends with LF, CR LF or CR. Data with no characters or no
+  taxa has no line to report.
 - A comment that's empty or blank can't stand for a value, a name, a feature or a state.
 - If two settings give a character different types or implicit values, the later one counts.
 - Control characters in the data are printed as U+FFFD.

@@ -1,5 +1,6 @@
 // Puts a comment at each place in a data set, and expects its words to change nothing else.
 import ./damage { every_part }
+import ./mistakes { line_end_count }
 import ./report { File }
 import ./source { Problem }
 
@@ -35,10 +36,11 @@ fn paired_up(words: Str) -> Text {
   "<".repeat(unopened) + words + ">".repeat(open)
 }
 
-// The comment is compared with one that only has its line feeds, so even lines have to agree.
+// The comment is compared with one that only has its line ends, so even lines have to agree.
 fn expect_ignored(words: Str) {
-  busy = "<[ {paired_up(words.replace("[", "").replace("]", ""))} ]>"
-  plain = "<[ {"\n".repeat(words.count("\n"))} ]>"
+  inside = paired_up(words.replace("[", "").replace("]", ""))
+  busy = "<[ {inside} ]>"
+  plain = "<[ {"\n".repeat(line_end_count(inside))} ]>"
   for at in 0..=every_part.size {
     (before, after) = (every_part.bytes[..at], every_part.bytes[at..])
     expect outcome(concat([before, busy, after])) == outcome(concat([before, plain, after]))

@@ -1,4 +1,5 @@
 // Damages a data set that has every part of the format.
+import ./mistakes { line_end_count }
 import ./report { File }
 import ./source { Problem }
 
@@ -13,7 +14,7 @@ pub const every_part = """
 fn expect_survived(contents: [u8]) {
   found = report.describe([File { name: "f", contents }]) catch e {
     if e is Problem(problem) {
-      expect 1 <= problem.place.line <= contents.split('\n').count()
+      expect 1 <= problem.place.line <= line_end_count(contents.utf8_lossy()) + 1
     }
 
     return

@@ -10,28 +10,28 @@ pub spec fn line_of(text: [u8], at: Int) -> Int {
   }
 }
 
-pub type Lines { pub readonly text: ProofOnly<List<u8>>, feeds: List<Size> }
-  claim @feeds.size == line_of(@text, @text.size) - 1
-  // The feeds that come before a byte are the first in the list, one for each earlier line.
+pub type Lines { pub readonly text: ProofOnly<List<u8>>, ends: List<Size> }
+  claim @ends.size == line_of(@text, @text.size) - 1
+  // The ends that come before a byte are the first in the list, one for each earlier line.
   claim every at in 0..=@text.size {
-    every index, feed in @feeds { (feed < at) == (index < line_of(@text, at) - 1) }
+    every index, end in @ends { (end < at) == (index < line_of(@text, at) - 1) }
   }
 
 pub fn Lines.new(text: [u8]) -> Lines {
   claim result.text == text
 
-  var feeds = List<Size>()
+  var ends = List<Size>()
   for at, byte in text {
-    if byte == '\n' { feeds.push(at) }
+    if byte == '\n' or (byte == '\r' and text.get(at + 1) != '\n') { ends.push(at) }
   }
 
-  Lines { text: proof_only(text), feeds }
+  Lines { text: proof_only(text), ends }
 }
 
 pub fn Lines.line_at(self, at: Size) -> Int {
   claim if at <= @text.size { result == line_of(@text, at) }
 
-  1 + @feeds.partition_point(feed => feed < at)
+  1 + @ends.partition_point(end => end < at)
 }
 
 test "a line feed belongs to the line that it ends" {

@@ -38,9 +38,9 @@ fn decode(name: Str, contents: [u8]) -> Str {
   from contents
 
   if contents.utf8() is some(text) { return text }
-  index = contents.split('\n').list().find_where(line => line.utf8() is none)
-    else panic("invalid UTF-8 is invalid in one of its lines")
-  fail Problem { place: Place { file: name, line: index + 1 }, message: "this line isn't UTF-8" }
+  at = contents.find_invalid_utf8() else panic("what isn't UTF-8 has an invalid byte")
+  place = Place { file: name, line: Lines.new(contents).line_at(at) }
+  fail Problem { place, message: "this line isn't UTF-8" }
 }
 
 pub fn Source.span(self) -> Span { Span { source: self, start: 0, end: @masked.bytes.size } }
