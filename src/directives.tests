@@ -52,3 +52,12 @@ test "settings get a warning when their directive's star is hidden in an ignored
   expect outline("*SHOW done{before_star}*DEP CHA 1,1:2")
     == "show; '1,1:2' is part of a *SHOW, so it isn't read"
 }
+
+test "a warning names a skipped directive without the first letter of its text" {
+  expect outline("*HEADING Grass genera") == "*HEADING isn't supported, so it's skipped"
+}
+
+test "a directive's name with only an initial capital is refused, as one in lower case is" {
+  expect outline("*Dependent characters 1,1:2")
+    == "error: expected a directive's name in capitals after '*', but found 'Dependent'"
+}
