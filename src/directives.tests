@@ -61,3 +61,10 @@ test "a directive's name with only an initial capital is refused, as one in lowe
   expect outline("*Dependent characters 1,1:2")
     == "error: expected a directive's name in capitals after '*', but found 'Dependent'"
 }
+
+test "a skipped directive's name is its words in capitals, whatever text follows them" {
+  name = each("HEADING", "KEY STATES", "TRANSLATE INTO NATURAL LANGUAGE")
+  text = each("", "1,2", "#1. A/", "<A>", "grass", "Grass", "McKay", "RNase B", "Hêtre", "Élan")
+  expect outline("*{name}{each(" ", "  ", "\n", ": ")}{text}")
+    == "*{name} isn't supported, so it's skipped"
+}
