@@ -61,7 +61,13 @@ fn after_phrase(take rest: Span, phrase: Str) -> Span? {
 fn unsupported(take body: Span) -> Problem {
   name_bytes = ascii_set_where(c => c is 'A'..='Z' | ' ')
   start = body
-  name = body.eat_while(name_bytes)
+  var name = body.eat_while(name_bytes)
+
+  // The capital that begins a word such as "Grass" isn't part of the name.
+  if body.peek() is some(next) and (next.is_letter() or next >= 0x80) {
+    name.truncate(name.bytes.find_last(' ') else 0)
+  }
+
   if name.is_blank() {
     fail start.expected("a directive's name in capitals after '*'")
   }
