@@ -142,3 +142,7 @@ test "an attribute that follows a *COMMENT in the middle of an item gets a warni
     3: '1,3' is part of a *COMMENT, so it isn't read
     """
 }
+
+test "a Greek letter that's a symbol isn't made a capital" {
+  expect outcome("*CHA LIS #1. β-carotene/ 1. present/", "#A/ 1,1") == "A: β-carotene present."
+}
