@@ -20,6 +20,7 @@
 
 ## Other rules
 - Characters are described in the list's order, and neighbors with the same subject share a sentence.
+- A sentence begins with a capital, unless that would change a word such as "pH" or "β-carotene".
 - An item's comments are printed in parentheses, and so are comments nested in any printed comment.
   A comment in a taxon's name is taken for its author, and printed without them.
 - A feature's comment is left out, unless the sentence would be unclear without it: for text, `V`,

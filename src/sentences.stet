@@ -105,13 +105,19 @@ fn write_words(edit out: Draft, words: Text) {
   out.say(words)
 }
 
-// A word such as "pH" or "mRNA" stays as it is.
+// A word such as "pH" or "mRNA" stays as it is. So does "β-carotene", since a capital beta would be
+// read as a B.
 fn capitalized(text: Str) -> Text {
   var rest = text
   first = rest.next_char() else return ""
-  if rest.cut(' ').0.char_list().any(c => unicode.is_upper(c)) { return text }
-  "{unicode.title_char(first)}{rest}"
+  rest_of_word = rest.cut(' ').0.char_list()
+  capital = unicode.title_char(first)
+  is_symbol = is_greek(capital) and not rest_of_word.any(is_greek)
+  if is_symbol or rest_of_word.any(c => unicode.is_upper(c)) { return text }
+  "{capital}{rest}"
 }
+
+fn is_greek(c: Char) -> Bool { unicode.script(c) is :greek }
 
 fn end_sentence(edit out: Draft) {
   if out.text.bytes.last() is not some('.' | '!' | '?') { out.add(".") }
