@@ -7,7 +7,18 @@
   The taxon then has none of its states, so none allows the dependent character, and that's omitted
   too. No wings rules out wing spots, and so the color of the spots.
 - **Is `U` (unknown) "coded anyway"?** Here it is, and gets the warning. A lone `-` (not
-  applicable) agrees with the rule, and gets none.
+  applicable) agrees with the rule, and gets none, even if a comment on it is lost.
+- **Should a slip that's still valid DELTA get a warning?** None of these does. Without its slash,
+  `1. red 2. blue/` is one state, unless `*NUMBERS OF STATES` says otherwise. `# A/# B/` is one
+  taxon. `1. < 5 mm/ 2. > 5 mm/` is the one state "5 mm", since the rest is a comment. A warning
+  would have to guess, and for the last it would have to read the comment's punctuation.
+- **Should taxa that an unsupported directive takes in be named?** A `*PRINT WIDTH` among the items
+  takes all those up to the next `*`, and the only warning is that it's skipped. That falls short of
+  rule 4, but a warning for each `#` would also come for every `*CHARACTER NOTES`.
+- **What if two settings give a character different types or implicit values?** The later one counts,
+  with no warning, so that `1-9,1 3,2` makes an exception. It could be refused as a slip.
+- **Does a variant inherit a `-`?** It does. So if a wingless main item codes its spots as `-`, a
+  winged variant's are "not applicable" until it codes them, and what depends on them is omitted.
 
 ## Rules that must always hold
 1. Nothing that I write inside a comment is read as data, however deeply it's nested.
@@ -31,7 +42,8 @@
 - Implicit and inherited values are printed like coded ones, but get no warning if they're ruled out.
 - Rules about the same two characters add up. Each controller is judged by itself, so a character
   that only a combination of controllers would rule out is kept.
-- A range of states may run downward, as in `3-1`. Numbers have to go from low to high.
+- In an item, a range of states may run downward, as in `3-1`. Numbers, and ranges in a directive,
+  have to go from low to high.
 - Characters and states have to be numbered 1, 2, 3 and so on.
 - These are errors too: a character that's coded twice in an item, a fraction for an integer
   character, rules that depend on each other in a circle, and data with no characters or no taxa.
@@ -44,5 +56,7 @@
   about a whole taxon at its `#`. A line ends with LF, CR LF or CR. Data with no characters or no
   taxa has no line to report.
 - A comment that's empty or blank can't stand for a value, a name, a feature or a state.
-- If two settings give a character different types or implicit values, the later one counts.
+- A comment can't come between a taxon's closing slash and its first attribute. In a name, a feature,
+  a state or a unit, a `>` just before a digit or `=` is refused as a sign for "more than", so
+  `<usually> 3-lobed` needs its space. No space is put after a comment that has none.
 - Control characters in the data are printed as U+FFFD.

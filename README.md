@@ -19,7 +19,7 @@ character list and items. They can be in any order, or all in one file. `-` is s
 
 Warnings and errors go to standard error. The exit code is 0 if the descriptions were printed, even
 with warnings. It's 1 for a mistake in the data, and then only the first mistake is printed. It's 2
-for a wrong option or a file that can't be read.
+for a wrong option or a file that can't be read, and 101 if the descriptions couldn't be written.
 
 ## What it reads
 
@@ -35,6 +35,10 @@ for a wrong option or a file that can't be read.
 
 `*SHOW`, `*COMMENT`, `*DATA BUFFER SIZE` and `*MAXIMUM NUMBER OF ITEMS` or `STATES` are ignored.
 Each word of a directive's name can be cut to three letters.
+
+Every directive runs to the next `*`, even one that's ignored or skipped. So after a `*COMMENT` among
+your items, write `*ITEM DESCRIPTIONS` again before the next taxon. What looks like data in an
+ignored directive gets a warning, unless it's in angle brackets.
 
 | Attribute | Description |
 |-|-|
@@ -73,7 +77,8 @@ and the code that passes one step's answer to the next, are only tested.
   adds hidden bytes. The compiler checks that just two functions can see them: one turns text into
   prose, and the other quotes a word in an error.
 - Only tested: that those two functions' words are just printed. A generated comment is put at every
-  position of a data set, and has to change nothing but its own words.
+  position of a data set, and has to give the same result as a plain one, apart from its own words.
+  At some positions both are refused.
 
 **Ranges**
 - Proved: a range of states stands for both its ends and each state between them, once and in order,
@@ -97,9 +102,11 @@ and the code that passes one step's answer to the next, are only tested.
   Their paragraph has all of their states, numbers, units and comments, in order.
 - Proved: each omitted value gets one warning, which has its place and names its character, unless
   it's implicit, inherited or a lone `-`. Then it gets none, and nor does a value that's described.
-- Only tested: which item a variant inherits from, and that this comes before implicit values; the
-  rest of the wording, including features and "or", "and" and "to"; which controller a warning
-  names; and the wrapping and printing of every paragraph and warning.
+- Only tested: that all of an item's attributes are read, and that data in an ignored directive gets
+  a warning; which item a variant inherits from, and that this comes before implicit values; that a
+  paragraph has no other states or numbers; the rest of the wording, including features and "or",
+  "and" and "to"; which controller a warning names; and the wrapping and printing of every paragraph
+  and warning.
 
 **Numbers**
 - Proved: a numeric value holds exactly the signs, digits and points that were read, and its
