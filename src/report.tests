@@ -146,3 +146,35 @@ test "an attribute that follows a *COMMENT in the middle of an item gets a warni
 test "a Greek letter that's a symbol isn't made a capital" {
   expect outcome("*CHA LIS #1. β-carotene/ 1. present/", "#A/ 1,1") == "A: β-carotene present."
 }
+
+test "each taxon that a skipped directive takes in is named at its own line" {
+  items_text = "\n# Volatus varius/ 1,2\n*PRINT WIDTH 70\n# Repens niger/ 1,1\n# Repens albus/ 1,1"
+  expect outcome(insects, items_text) == """
+    Volatus varius: Wings small.
+    3: *PRINT WIDTH isn't supported, so it's skipped
+    3: '70' is part of a *PRINT WIDTH, so it isn't read
+    4: the taxon Repens niger is part of a *PRINT WIDTH, so it isn't read
+    5: the taxon Repens albus is part of a *PRINT WIDTH, so it isn't read
+    """
+}
+
+test "an attribute that a skipped directive takes in gets a warning" {
+  expect outcome(insects, "\n# A/ 1,2\n*PRINT WIDTH 70\n2,2\n*ITEM DESCRIPTIONS\n# B/ 1,1") == """
+    A: Wings small.
+    B: Wings absent.
+    3: *PRINT WIDTH isn't supported, so it's skipped
+    3: '70' is part of a *PRINT WIDTH, so it isn't read
+    4: '2,2' is part of a *PRINT WIDTH, so it isn't read
+    """
+}
+
+test "each taxon that a *COMMENT takes in gets a warning, with its name if it has one" {
+  items_text = "\n# A/ 1,2\n*COMMENT checked to here <not # Dubius/ 1,1>\n"
+    + "# Repens niger/ 1,1\n#+ Repens niger alatus/ 1,2\n#\n"
+  expect outcome(insects, items_text) == """
+    A: Wings small.
+    4: the taxon Repens niger is part of a *COMMENT, so it isn't read
+    5: the taxon Repens niger alatus is part of a *COMMENT, so it isn't read
+    6: this '#' is part of a *COMMENT, so it isn't read
+    """
+}
