@@ -178,3 +178,19 @@ test "each taxon that a *COMMENT takes in gets a warning, with its name if it ha
     6: this '#' is part of a *COMMENT, so it isn't read
     """
 }
+
+test "a directive that isn't among the items doesn't have its entries taken for taxa" {
+  notes = "*CHARACTER NOTES 1,2 #1. a/ #2. b/"
+  skipped = "*CHARACTER NOTES isn't supported, so it's skipped"
+  expect outcome(insects + notes, "#A/") == "A: \n5: {skipped}"
+  expect outcome(insects, "#A/ *CHA TYP 1,UM {notes}") == "A: \n1: {skipped}"
+  expect outcome(insects + "*COMMENT #4. a/ #5. b/", "#A/")
+    == "A: \n5: this '#' is part of a *COMMENT, so it isn't read"
+
+  // The items of one file don't carry on into the next.
+  found = describe([
+    File { name: "items", contents: concat([insects, "*ITE DES #A/"]) },
+    File { name: "notes", contents: notes.bytes },
+  ])
+  expect found.warnings.map(warning => warning.message) == [skipped]
+}

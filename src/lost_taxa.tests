@@ -1,0 +1,106 @@
+// Puts generated directives among the items, and expects each taxon to be described or warned of.
+import ./mistakes { line_end_count }
+import ./report { File }
+
+// The count is the number that the directive is known to take.
+table Kind | phrase: Str                | count: Str | is_skipped: Bool {
+  comment  | "COMMENT"                  | ""         | false
+  show     | "SHOW"                     | ""         | false
+  buffer   | "DATA BUFFER SIZE"         | " 2000"    | false
+  items    | "MAXIMUM NUMBER OF ITEMS"  | " 20"      | false
+  states   | "MAXIMUM NUMBER OF STATES" | " 3"       | false
+  width    | "PRINT WIDTH"              | ""         | true
+  heading  | "HEADING"                  | ""         | true
+  notes    | "CHARACTER NOTES"          | ""         | true
+}
+
+// What a directive may have before its first `#`.
+table Word  | code: Str                   | is_data: Bool {
+  attribute | "1,2"                       | true
+  setting   | "1-2,1:2"                   | true
+  number    | "70"                        | true
+  prose     | "Checked and/or no#2"       | false
+  comment   | "<# Dubius/ 1,1 <*SHOW> 2>" | false
+}
+
+// What follows a `#`, with `@` for the taxon's label. An item with no name can't be read.
+table Item   | code: Str                    | printed: Str? {
+  plain      | " @/ 1,1"                    | "@"
+  tight      | "@/"                         | "@"
+  variant    | "+ @ minor/ 1,2"             | "@ minor"
+  authored   | " @\nalbus <L.>/ 1,1"        | "@ albus L."
+  commented  | " @/ 1,1<as in\n# Dubius/ >" | "@"
+  bare       | ""                           | none
+  nameless   | "+ / 1,1"                    | none
+  unfinished | " @ 1,1/2"                   | none
+  signed     | " @ <5 mm or >5 mm/"         | none
+}
+
+data Interruption { kind: Kind, words: List<Word>, items: List<Item> }
+
+// Each begins with *ITEM DESCRIPTIONS.
+data Stretch { items: List<Item>, interruptions: List<Interruption> }
+
+type Gap = space | line
+
+data Expected {
+  gaps: [Gap; 5],
+  text: Text = "*CHA LIS #1. wings/ 1. absent/ 2. present/ *ITE DES # First/",
+  count: Int = 0,
+  described: List<Text> = ["First"],
+  warnings: List<Text> = [],
+}
+
+// Adds the code, and returns the line that it begins on.
+fn Expected.write(edit self, code: Str) -> Int {
+  @count += 1
+  @text.add(if @gaps[@count % @gaps.size] is :space { " " } else { "\n" })
+  line = line_end_count(@text) + 1
+  @text.add(code)
+  line
+}
+
+// Returns its line, and its name if it has one.
+fn Expected.write_item(edit self, item: Item) -> (Int, Text?) {
+  label = "Repens{@count}"
+  (@write("#{item.code.replace("@", label)}"), item.printed.map(name => name.replace("@", label)))
+}
+
+fn Expected.interrupt(edit self, interruption: Interruption) {
+  kind = interruption.kind
+  start = @write("*{kind.phrase}{kind.count}")
+  if kind.is_skipped {
+    @warnings.push("{start}: *{kind.phrase} isn't supported, so it's skipped")
+  }
+
+  why = "is part of a *{kind.phrase}, so it isn't read"
+  for word in interruption.words {
+    line = @write(word.code)
+    if word.is_data { @warnings.push("{line}: '{word.code}' {why}") }
+  }
+
+  for item in interruption.items {
+    (line, name) = @write_item(item)
+    @warnings.push("{line}: {name.map(it => "the taxon {it}") else "this '#'"} {why}")
+  }
+}
+
+test "every taxon is described, or has one warning at its line" (
+  gaps: [Gap; 5],
+  stretches: List<Stretch>,
+) {
+  var expected = Expected { gaps }
+  for stretch in stretches {
+    _ = expected.write("*ITEM DESCRIPTIONS")
+    for item in stretch.items.filter(item => item.printed is not none) {
+      if expected.write_item(item) is (_, some(name)) { expected.described.push(name) }
+    }
+
+    for interruption in stretch.interruptions { expected.interrupt(interruption) }
+  }
+
+  found = report.describe([File { name: "f", contents: expected.text.bytes }])
+  expect found.descriptions.map(description => description.name) == expected.described
+  expect found.warnings.map(warning => "{warning.place.line}: {warning.message}")
+    == expected.warnings
+}
