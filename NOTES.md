@@ -12,22 +12,22 @@
   `1. red 2. blue/` is one state, unless `*NUMBERS OF STATES` says otherwise. `# A/# B/` is one
   taxon. `1. < 5 mm/ 2. > 5 mm/` is the one state "5 mm", since the rest is a comment. A warning
   would have to guess, and for the last it would have to read the comment's punctuation.
-- **Should taxa that an unsupported directive takes in be named?** A `*PRINT WIDTH` among the items
-  takes all those up to the next `*`, and the only warning is that it's skipped. That falls short of
-  rule 4, but a warning for each `#` would also come for every `*CHARACTER NOTES`.
 - **What if two settings give a character different types or implicit values?** The later one counts,
   with no warning, so that `1-9,1 3,2` makes an exception. It could be refused as a slip.
 - **Does a variant inherit a `-`?** It does. So if a wingless main item codes its spots as `-`, a
   winged variant's are "not applicable" until it codes them, and what depends on them is omitted.
 
 ## Rules that must always hold
-1. Nothing that I write inside a comment is read as data, however deeply it's nested.
+1. Nothing that I write inside a comment is read as data, or warned of as lost data, however deeply
+   it's nested.
 2. A range of states means every state from one end to the other, both in the description and when
    it controls another character.
 3. A character is omitted only when every state that my taxon may have rules it out.
 4. Whatever I coded is either in the description or named in a warning.
 5. My numbers are printed as I wrote them, and never rounded.
 6. A mistake in my files is reported with its file and line, and no description is printed from them.
+7. Every taxon in my items is either described or has a warning at its line, whatever directives
+   stand among them.
 
 ## Other rules
 - Characters are described in the list's order, and neighbors with the same subject share a sentence.
@@ -49,9 +49,13 @@
   character, rules that depend on each other in a circle, and data with no characters or no taxa.
 - A slash ends a name, a feature, a state or a unit only before a blank, a comment or the end, so
   "and/or" is ordinary text. `#` and `*` have their meaning only at the start of a word.
-- An ignored directive, such as `*COMMENT`, runs to the next `*`. So its first `#` gets a warning,
-  and so does each word before that which may be data: one like `3,1` anywhere, a lone number after
-  items, and a closing slash after a character list. Text in angle brackets gets none.
+- In an ignored directive, such as `*COMMENT`, each word before the first `#` gets a warning if it
+  may be data: one like `3,1` anywhere, a lone number after items, and a closing slash after a
+  character list. Text in angle brackets gets none.
+- An ignored or skipped directive is *among the items* if the last one before it in the same file
+  that is neither is `*ITEM DESCRIPTIONS`. There, a skipped one gets those warnings too, and in both
+  each `#` that would have begun a taxon gets one, with the taxon's name if that can be made out.
+  Elsewhere, an ignored one gets a warning for just its first `#`, and a skipped one only its own.
 - A mistake in a phrase or an attribute is reported at the line of the word that's wrong, and one
   about a whole taxon at its `#`. A line ends with LF, CR LF or CR. Data with no characters or no
   taxa has no line to report.

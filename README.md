@@ -38,7 +38,8 @@ Each word of a directive's name can be cut to three letters.
 
 Every directive runs to the next `*`, even one that's ignored or skipped. So after a `*COMMENT` among
 your items, write `*ITEM DESCRIPTIONS` again before the next taxon. What looks like data in an
-ignored directive gets a warning, unless it's in angle brackets.
+ignored directive gets a warning, unless it's in angle brackets. Among the items, the same goes for a
+skipped directive, and each taxon that either kind takes in is named in a warning at its own line.
 
 | Attribute | Description |
 |-|-|

@@ -30,19 +30,24 @@ pub fn read(source: Source, edit warnings: List<Problem>) -> List<Directive> {
     if not rest.eat("*") { fail rest.expected("a directive such as *CHARACTER LIST") }
     var body = rest.eat_until_mark('*')
     name = Name.all.first_where(name => after_phrase(body, name.phrase) is not none) else {
-      warnings.push(unsupported(body))
+      start = body
+      phrase = eat_unsupported_name(edit body)
+      warnings.push(start.problem("*{phrase} isn't supported, so it's skipped"))
+      if last_read == Name.item_descriptions {
+        warnings.append(unread_data(phrase, body, interrupted: last_read))
+      }
+
       continue
     }
 
     body = after_phrase(body, name.phrase) else panic("the phrase just matched")
-    directive = Directive { name, body }
+    directives.push(Directive { name, body })
     if name.is_ignored {
-      warnings.append(unread_data(directive, interrupted: last_read))
+      if name is not :comment | :show { skip_count(edit body) }
+      warnings.append(unread_data(name.phrase, body, interrupted: last_read))
     } else {
       last_read = name
     }
-
-    directives.push(directive)
   }
 
   directives
@@ -58,7 +63,7 @@ fn after_phrase(take rest: Span, phrase: Str) -> Span? {
   rest
 }
 
-fn unsupported(take body: Span) -> Problem {
+fn eat_unsupported_name(edit body: Span) -> Text {
   name_bytes = ascii_set_where(c => c is 'A'..='Z' | ' ')
   start = body
   var name = body.eat_while(name_bytes)
@@ -72,17 +77,16 @@ fn unsupported(take body: Span) -> Problem {
     fail start.expected("a directive's name in capitals after '*'")
   }
 
-  start.problem("*{name.trim()} isn't supported, so it's skipped")
+  name.trim()
 }
 
-// An ignored directive runs to the next `*`, and so takes in any data that follows it. This warns
-// of each word that may be data, as far as the first `#`.
-fn unread_data(ignored: Directive, interrupted: Name?) -> List<Problem> {
-  why = "is part of a *{ignored.name.phrase}, so it isn't read"
-  var entries_part = ignored.body, warnings = List<Problem>()
-  var text = entries_part.eat_until_mark('#')
+// An ignored or skipped directive runs to the next `*`, and so takes in any data that follows it.
+// This warns of each word before the first `#` that may be data. Then it warns of every taxon if
+// the directive is among the items, and otherwise of just that `#`.
+fn unread_data(phrase: Str, take rest: Span, interrupted: Name?) -> List<Problem> {
+  why = "is part of a *{phrase}, so it isn't read"
+  var text = rest.eat_until_mark('#'), warnings = List<Problem>()
   text.skip_blanks_and_comments()
-  if ignored.name is not :comment | :show { skip_count(edit text) }
   while not text.is_empty() {
     word = text.eat_word()
     if may_be_data(word, interrupted) {
@@ -92,13 +96,34 @@ fn unread_data(ignored: Directive, interrupted: Name?) -> List<Problem> {
     text.skip_blanks_and_comments()
   }
 
-  if not entries_part.is_empty() { warnings.push(entries_part.problem("this '#' {why}")) }
+  if interrupted == Name.item_descriptions {
+    while rest.eat("#") {
+      entry = rest.eat_until_mark('#')
+      warnings.push(entry.problem("{taxon_title(entry) else "this '#'"} {why}"))
+    }
+  } else if not rest.is_empty() {
+    warnings.push(rest.problem("this '#' {why}"))
+  }
+
   warnings
+}
+
+// How a warning names the taxon of an item that isn't read, if a name can be made out.
+fn taxon_title(take entry: Span) -> Text? {
+  _ = entry.eat("+")
+  name = eat_taxon_name(edit entry) catch _ { return none }
+  if name.is_empty() { none } else { "the taxon {name}" }
+}
+
+// A comment in a name is its author, and parentheses would change what that means.
+pub fn eat_taxon_name(edit rest: Span) -> Text {
+  rest.eat_phrase("a taxon's name").prose(:unbracketed)
 }
 
 // Skips the 2000 of `*DATA BUFFER SIZE 2000`.
 fn skip_count(edit text: Span) {
   var after = text
+  after.skip_blanks_and_comments()
   _ = after.eat_while(digits)
   after.skip_blanks_and_comments()
   if after.peek() != ',' { text = after }

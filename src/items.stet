@@ -1,6 +1,7 @@
 // The items: each taxon's name, and the values that are known for it.
 import ./attributes { Attribute }
 import ./characters { Character }
+import ./directives { eat_taxon_name }
 import ./source { Place, Problem, Span }
 import ./values { Term }
 
@@ -32,9 +33,7 @@ pub fn read(take rest: Span, characters: [Character], main: Taxon?) -> Taxon {
 
   place = rest.place()
   is_variant = rest.eat("+")
-
-  // A comment in a name is its author, and parentheses would change what that means.
-  name = rest.eat_phrase("a taxon's name").prose(:unbracketed)
+  name = eat_taxon_name(edit rest)
   if name.is_empty() { fail Problem { place, message: "this taxon has no name" } }
 
   var taxon = Taxon { name, is_variant, attributes: Map() }
