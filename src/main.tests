@@ -73,3 +73,15 @@ test "a reader that goes away ends the tool with 141" with scenarios {
     expect process.wait_for_exit(1m) == 141
   })
 }
+
+test "taxa are named when a directive takes in all of them" with scenarios {
+  with_tool(() => {
+    input = "*ITEM DESCRIPTIONS\n*COMMENT my taxa\n# Bee/ 1,1\n# Ant/ 1,2"
+    expect run_command("chars -", input: input) == CommandResult {
+      exit_code: 1,
+      stderr: "-:3: warning: the taxon Bee is part of a *COMMENT, so it isn't read\n"
+        + "-:4: warning: the taxon Ant is part of a *COMMENT, so it isn't read\n"
+        + "delta: error: no file has *ITEM DESCRIPTIONS with a taxon in them\n",
+    }
+  })
+}
