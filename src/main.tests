@@ -85,3 +85,23 @@ test "taxa are named when a directive takes in all of them" with scenarios {
     }
   })
 }
+
+test "the command prints each taxon or a warning at its line, however few are read" with scenarios {
+  directive = each("*COMMENT", "*DATA BUFFER SIZE 2000", "*PRINT WIDTH 70")
+  names = ["Bee", "Ant", "Wasp"]
+  read_count = each(0..=names.size)
+  var input = "*ITEM DESCRIPTIONS"
+  for at, name in names {
+    if at == read_count { input.add(" {directive}") }
+    input.add("\n# {name}/ 1,1")
+  }
+
+  with_tool(() => {
+    found = run_command("chars -", input: input)
+    expect found.exit_code == if read_count == 0 { 1 } else { 0 }
+    for at, name in names {
+      expect found.stdout.contains(name) == (at < read_count)
+      expect found.stderr.contains("-:{at + 2}: warning: the taxon {name} ") == (at >= read_count)
+    }
+  })
+}
