@@ -18,8 +18,9 @@ character list and items. They can be in any order, or all in one file. `-` is s
 `--width N` wraps at column N in place of 80, and `--width 0` doesn't wrap.
 
 Warnings and errors go to standard error. The exit code is 0 if the descriptions were printed, even
-with warnings. It's 1 for a mistake in the data, and then only the first mistake is printed. It's 2
-for a wrong option or a file that can't be read, and 101 if the descriptions couldn't be written.
+with warnings. It's 1 for a mistake in the data, and then only the first mistake is printed. If that
+is that no taxon was read, the warnings come before it, since they may say why. It's 2 for a wrong
+option or a file that can't be read, and 101 if the descriptions couldn't be written.
 
 ## What it reads
 

@@ -41,7 +41,10 @@ fn main() -> u8 {
   found = read_report(options.files) catch e {
     match e {
       Problem(problem) => print_problem("error", problem)
-      report.Missing(missing) => io.print_error("delta: error: {missing.message}")
+      report.Missing(missing) => {
+        for warning in missing.warnings { print_problem("warning", warning) }
+        io.print_error("delta: error: {missing.message}")
+      }
       io.Error(reason) => return io.report(2, "delta: {reason}")
     }
 

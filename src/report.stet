@@ -12,10 +12,8 @@ pub data File { name: Text, contents: List<u8> }
 pub data Description { name: Text, paragraph: Text }
 pub data Report { descriptions: List<Description>, warnings: List<Problem> }
 
-pub table Missing | message: Str {
-  characters      | "no file has a *CHARACTER LIST with a character in it"
-  taxa            | "no file has *ITEM DESCRIPTIONS with a taxon in them"
-}
+// There are no characters, or no taxa. The warnings name any taxa that a directive took in.
+pub data Missing { message: Text, warnings: List<Problem> = [] }
 
 // The directives may be in any order, and in any of the files.
 pub fn describe(files: [File]) -> Report {
@@ -27,7 +25,10 @@ pub fn describe(files: [File]) -> Report {
 
   var all = List<Directive>(), warnings = List<Problem>()
   for source in sources { all.append(directives.read(source, edit warnings)) }
-  if directives.entries(all, :character_list).is_empty() { fail Missing.characters }
+  if directives.entries(all, :character_list).is_empty() {
+    fail Missing { message: "no file has a *CHARACTER LIST with a character in it" }
+  }
+
   list = characters.read(all)
   rules = dependencies.read(all, list)
 
@@ -38,7 +39,10 @@ pub fn describe(files: [File]) -> Report {
     if not taxon.is_variant { main_taxon = taxon }
   }
 
-  if descriptions.is_empty() { fail Missing.taxa }
+  if descriptions.is_empty() {
+    fail Missing { message: "no file has *ITEM DESCRIPTIONS with a taxon in them", warnings }
+  }
+
   Report { descriptions, warnings }
 }
 
