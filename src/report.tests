@@ -194,3 +194,31 @@ test "a directive that isn't among the items doesn't have its entries taken for 
   ])
   expect found.warnings.map(warning => warning.message) == [skipped]
 }
+
+const wings_then_spots = "*DEP CHA 1,1:2 2,1:3"
+
+test "a variant doesn't inherit a - that only repeats a rule" {
+  expect outcome(insects + wings_then_spots, "#A/ 1,1 2,- 3,- #+B/ 1,2 3,1")
+    == "A: Wings absent.\nB: Wings small. Dots red."
+}
+
+test "a variant takes an implicit value in place of a ruled-out -, but inherits any other -" {
+  items_text = "#A/ 1,1 2,- #+B/ 1,2 #C/ 1,2 2,- #+D/ 1,2"
+  expect outcome(insects + "{wings_then_spots} *IMP VAL 2,1", items_text) == """
+    A: Wings absent.
+    B: Wings small. Spots absent.
+    C: Wings small. Spots not applicable.
+    D: Wings small. Spots not applicable.
+    """
+}
+
+test "a variant inherits a value that was omitted from its main item, unless it's a lone -" {
+  expect outcome(insects + wings_then_spots, "#A/ 1,1 2,-/2 #+B/ 1,2")
+    == "A: Wings absent.\nB: Wings small. Spots not applicable or present.\n{spots_warning}"
+  expect outcome(plants + " *DEP CHA 2,1:1 *IMP VAL 2,1 2,2", "#A/ 2,1 1,1-3 #+B/ 2,2 #C/") == """
+    A: Leaves ovate.
+    B: Petals white to pink to red. Leaves linear.
+    C: Leaves linear.
+    1: A: omitted character 1 'petals (color)', which is coded but is ruled out by character 2 'leaves (shape)'
+    """
+}
