@@ -1,6 +1,7 @@
 // Compares whole reports with a slow model that's written from SPEC.md and NOTES.md, on generated
 // data sets.
-import ./report { Description, File }
+import arrays
+import ./report { Description, File, Report }
 import ./source { Place }
 
 type Pick = Int where 0 <= it <= 3   // One of a character's states, or of the numerals below.
@@ -272,7 +273,8 @@ data Expected {
   items: Text = "*ITEM DESCRIPTIONS",
   descriptions: List<Description> = [],
   warnings: List<Warning> = [],
-  main_values: List<Value?>? = none,  // Those of the last item that wasn't a variant.
+  main_values: List<Value?>? = none,  // What the last item that wasn't a variant passes on.
+  ruled_out: List<List<Index>> = [],  // For each item.
 }
 
 fn Expected.add_item(edit self, set: DataSet, item: Item) {
@@ -305,23 +307,106 @@ fn Expected.add_item(edit self, set: DataSet, item: Item) {
     }
   }
 
-  if inherited is none { @main_values = values }
+  // For its variants, it's as if the item had left out each lone `-` that's ruled out.
+  var ruled_out = List<Index>(), passed_on = values
+  for index, character in set.characters {
+    if set.causes(index, values).is_empty() { continue }
+    ruled_out.push(index)
+    if values[index]?.is_lone_dash == true { passed_on[index] = character.implicit_value() }
+  }
+
+  if inherited is none { @main_values = passed_on }
+  @ruled_out.push(ruled_out)
   @descriptions.push(Description { name, paragraph: sentences.join(" ") })
 }
 
-test "a report agrees with the model" (set: DataSet) {
-  var expected = Expected {}, list = "*CHARACTER LIST"
-  for index, character in set.characters { list.add(character.code(index + 1)) }
-  expected.add_item(set, set.first_item)
-  for item in set.other_items { expected.add_item(set, item) }
+fn DataSet.expected(self) -> Expected {
+  var expected = Expected {}
+  expected.add_item(self, @first_item)
+  for item in @other_items { expected.add_item(self, item) }
+  expected
+}
 
-  found = report.describe([
-    File { name: "specs", contents: set.specifications().into_bytes() },
-    File { name: "items", contents: expected.items.bytes },
+fn DataSet.describe(self, items: Str) -> Report {
+  var list = "*CHARACTER LIST"
+  for index, character in @characters { list.add(character.code(index + 1)) }
+  report.describe([
+    File { name: "specs", contents: @specifications().into_bytes() },
+    File { name: "items", contents: items.bytes },
     File { name: "chars", contents: list.bytes },
   ])
+}
+
+fn expect_as_modeled(set: DataSet) {
+  expected = set.expected()
+  found = set.describe(expected.items)
   expect found.descriptions == expected.descriptions
   expect found.warnings.map(warning => warning.place)
     == expected.warnings.map(warning => warning.place)
   for at, warning in found.warnings { expect expected.warnings[at].messages.has(warning.message) }
+}
+
+test "a report agrees with the model" (set: DataSet) { expect_as_modeled(set) }
+
+// A freely drawn data set seldom has a variant that undoes a rule. These items often do, since they
+// have few values, and each character's first state rules out the next.
+table Cell | choice: Choice? {
+  missing  | none
+  first    | :one(0)
+  second   | :one(1)
+  dash     | :no
+}
+
+data Row { is_variant: Bool, cells: [Cell; 5] }
+
+fn Row.item(self) -> Item {
+  codings = arrays.map(@cells, cell => {
+    cell.choice.map(first => Coding { before: none, first, second: none, after: none })
+  })
+
+  Item { is_variant: @is_variant, author: none, codings }
+}
+
+fn chain(last: Kind, implicit: [Implicit?; 5], rows: [Row; 6]) -> DataSet {
+  var characters = arrays.map(implicit, it => {
+    Character { kind: :two, comment: none, hidden: none, implicit: it }
+  })
+
+  characters[4].kind = last
+  drawn_rules = List.filled_by(4, at => Dependency {
+    directive: :dependent,
+    controller: at,
+    from: 0,
+    to: 0,
+    also: none,
+    dependent: at + 1,
+    comment: none,
+  })
+
+  other_items = rows[1..].map(row => row.item())
+  DataSet { characters, top: 0, drawn_rules, first_item: rows[0].item(), other_items }
+}
+
+test "coding - for what's ruled out anyway changes no description, even a variant's" (
+  last: Kind,
+  implicit: [Implicit?; 5],
+  rows: [Row; 6],
+  before: Comment?,
+  after: Comment?,
+) {
+  set = chain(last, implicit, rows)
+  expected = set.expected()
+  var dashed = copy set
+  for at, ruled_out in expected.ruled_out {
+    edit item = if at == 0 { dashed.first_item } else { dashed.other_items[at - 1] }
+    for index in ruled_out {
+      if item.codings[index] is none {
+        item.codings[index] = Coding { before, first: :no, second: none, after }
+      }
+    }
+  }
+
+  expect set.describe(dashed.expected().items).descriptions
+    == set.describe(expected.items).descriptions
+  expect_as_modeled(dashed)
 }
