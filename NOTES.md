@@ -14,8 +14,6 @@
   would have to guess, and for the last it would have to read the comment's punctuation.
 - **What if two settings give a character different types or implicit values?** The later one counts,
   with no warning, so that `1-9,1 3,2` makes an exception. It could be refused as a slip.
-- **Does a variant inherit a `-`?** It does. So if a wingless main item codes its spots as `-`, a
-  winged variant's are "not applicable" until it codes them, and what depends on them is omitted.
 
 ## Rules that must always hold
 1. Nothing that I write inside a comment is read as data, or warned of as lost data, however deeply
@@ -28,6 +26,8 @@
 6. A mistake in my files is reported with its file and line, and no description is printed from them.
 7. Every taxon in my items is either described or has a warning at its line, whatever directives
    stand among them.
+8. Coding `-` for a character that's ruled out anyway changes no description, of that taxon or of
+   its variants.
 
 ## Other rules
 - Characters are described in the list's order, and neighbors with the same subject share a sentence.
@@ -40,6 +40,9 @@
 - A character that isn't coded isn't mentioned. One that's coded with only a comment is unknown,
   unless it's text or has an implicit value for that case.
 - Implicit and inherited values are printed like coded ones, but get no warning if they're ruled out.
+- A variant doesn't inherit a lone `-`, with or without comments, for a character that's ruled out in
+  its main item, so an implicit value applies. It inherits every other value, even one that was
+  omitted from the main item, or a `-` that no rule accounts for.
 - Rules about the same two characters add up. Each controller is judged by itself, so a character
   that only a combination of controllers would rule out is kept.
 - In an item, a range of states may run downward, as in `3-1`. Numbers, and ranges in a directive,

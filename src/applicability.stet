@@ -81,6 +81,27 @@ pub fn ruled_out(rules: [Rule], known: Attributes) -> Map<Int, Int> {
   }
 }
 
+// Coding `-` for a character that's ruled out anyway has no effect on which characters are omitted.
+pub proof fn needless_dash_omits_the_same(
+  rules: [Rule],
+  without: Attributes,
+  dashed: Attributes,
+  dash: Attribute,
+) {
+  require ruled_out(rules, without).has(dash.character)
+  require dash.terms.size == 1 and dash.terms[0].value is :inapplicable
+  require every number: Int {
+    dashed.get(number) == if number == dash.character { some(dash) } else { without.get(number) }
+  }
+
+  claim every number: Int {
+    ruled_out(rules, dashed).has(number) == ruled_out(rules, without).has(number)
+  }
+
+  prove heeds_all(rules, dashed, ruled_out(rules, without))
+  prove heeds_all(rules, without, ruled_out(rules, dashed))
+}
+
 fn has_allowing_state(rule: Rule, known: Attributes) -> Bool {
   claim result == may_be_allowed(rule, known)
 
@@ -147,9 +168,7 @@ pub fn select(known: [Attribute], omitted: Map<Int, Int>) -> Selection {
   Selection {
     shown: in_order.filter(attribute => not omitted.has(attribute.character)),
     contradicted: in_order.filter(attribute => {
-      omitted.has(attribute.character)
-        and not attribute.is_assumed
-        and attribute.terms is not [Term { value: :inapplicable, .. }]
+      omitted.has(attribute.character) and not attribute.is_assumed and not attribute.is_lone_dash()
     }),
   }
 }

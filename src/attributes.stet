@@ -27,6 +27,9 @@ pub fn Attribute.as_assumed(self) -> Attribute {
   Attribute { ..self, is_assumed: true }
 }
 
+// Whether its only value is `-`, with or without comments.
+pub fn Attribute.is_lone_dash(self) -> Bool { @terms is [Term { value: :inapplicable, .. }] }
+
 pub fn eat(edit rest: Span, characters: [Character]) -> Attribute {
   claim if succeeds { not result.is_assumed and result.place == (old rest).place() }
   claim if succeeds {

@@ -65,6 +65,18 @@ fn Taxon.eat_attributes(edit self, edit rest: Span, characters: [Character]) {
   }
 }
 
+// Leaves what a main item's variants inherit. A lone `-` for a character that's ruled out only
+// repeats the rule, which may not apply to them.
+pub fn Taxon.drop_ruled_out_dashes(edit self, omitted: Map<Int, Int>) {
+  claim keeps_all(old self, self)
+  claim every number, attribute in old @attributes {
+    is_dash = attribute.terms.size == 1 and attribute.terms[0].value is :inapplicable
+    @attributes.has(number) == not (is_dash and omitted.has(number))
+  }
+
+  @attributes.retain((number, attribute) => not (omitted.has(number) and attribute.is_lone_dash()))
+}
+
 fn Taxon.inherit(edit self, main: Taxon) {
   claim keeps_all(self, old self)
   claim every number: Int {

@@ -1,5 +1,5 @@
 // Turns DELTA files into descriptions and warnings. It uses no ports.
-import ./applicability { Rule }
+import ./applicability
 import ./characters { Character }
 import ./comments { Masked }
 import ./dependencies
@@ -20,6 +20,13 @@ pub fn describe(files: [File]) -> Report {
   // No parser sees inside a comment, except as words to print or to quote in an error.
   claim never uses Masked.unmasked except [Span.prose, Span.expected]
 
+  // Each taxon is described without just what the rules that were read rule out for it.
+  claim before describe_taxon(taxon, _, omitted, _) {
+    any dependencies.read(_, _) returned rules {
+      omitted == applicability.ruled_out(rules, taxon.attributes)
+    }
+  }
+
   var sources = List<Source>()
   for file in files { sources.push(Source.new(file.name, file.contents)) }
 
@@ -34,9 +41,13 @@ pub fn describe(files: [File]) -> Report {
 
   var descriptions = List<Description>(), main_taxon: Taxon? = none
   for entry in directives.entries(all, :item_descriptions) {
-    taxon = items.read(entry, list, main_taxon)
-    descriptions.push(describe_taxon(taxon, list, rules, edit warnings))
-    if not taxon.is_variant { main_taxon = taxon }
+    var taxon = items.read(entry, list, main_taxon)
+    omitted = applicability.ruled_out(rules, taxon.attributes)
+    descriptions.push(describe_taxon(taxon, list, omitted, edit warnings))
+    if not taxon.is_variant {
+      taxon.drop_ruled_out_dashes(omitted)
+      main_taxon = taxon
+    }
   }
 
   if descriptions.is_empty() {
@@ -49,11 +60,10 @@ pub fn describe(files: [File]) -> Report {
 fn describe_taxon(
   taxon: Taxon,
   list: [Character],
-  rules: [Rule],
+  omitted: Map<Int, Int>,
   edit warnings: List<Problem>,
 ) -> Description {
-  spec ruled_out = applicability.ruled_out(rules, taxon.attributes)
-  spec chosen = applicability.select(taxon.attributes.values(), ruled_out)
+  spec chosen = applicability.select(taxon.attributes.values(), omitted)
   claim result.name == taxon.name and result.paragraph == sentences.paragraph(chosen.shown, list)
 
   // It adds one warning for each contradicted value, which has its place and names its character.
@@ -65,7 +75,6 @@ fn describe_taxon(
       and warnings[earlier.size + at].message.contains(character.title())
   }
 
-  omitted = applicability.ruled_out(rules, taxon.attributes)
   selection = applicability.select(taxon.attributes.values(), omitted)
   for attribute in selection.contradicted {
     controller = omitted.get(attribute.character) else panic("what's contradicted is omitted")
