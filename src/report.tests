@@ -222,3 +222,11 @@ test "a variant inherits a value that was omitted from its main item, unless it'
     1: A: omitted character 1 'petals (color)', which is coded but is ruled out by character 2 'leaves (shape)'
     """
 }
+
+test "a comment on a ruled-out - gets a warning, unless it's blank" {
+  list = insects + wings_then_spots
+  remarked = each("2,-<but see Smith>", "2<but see Smith>,-", "2<>,- <> <but see Smith>")
+  expect outcome(list, "#A/ 1,1 {remarked} #+B/ 1,2")
+    == "A: Wings absent.\nB: Wings small.\n{spots_warning}"
+  expect outcome(list, "#A/ 1,1 {each("2,-", "2,-<>", "2< >,-<\n> <>")}") == "A: Wings absent."
+}
