@@ -127,10 +127,14 @@ pub data Selection {
   contradicted: List<Attribute>,  // Those that were coded although they're ruled out.
 }
 
-// Whether the item itself gives a value for the character, other than a lone `-`.
+spec fn has_comment(attribute: Attribute) -> Bool {
+  not attribute.comment.is_empty() or any term in attribute.terms { not term.comment.is_empty() }
+}
+
+// Whether the item itself says something of the character, other than a lone `-`.
 pub spec fn is_coded(attribute: Attribute) -> Bool {
-  not attribute.is_assumed
-    and not (attribute.terms.size == 1 and attribute.terms[0].value is :inapplicable)
+  is_dash = attribute.terms.size == 1 and attribute.terms[0].value is :inapplicable
+  not attribute.is_assumed and (has_comment(attribute) or not is_dash)
 }
 
 pub spec fn is_in_order(attributes: [Attribute]) -> Bool {
@@ -149,6 +153,13 @@ pub fn select(known: [Attribute], omitted: Map<Int, Int>) -> Selection {
       or result.contradicted.has(attribute)
       or attribute.is_assumed
       or (attribute.terms.size == 1 and attribute.terms[0].value is :inapplicable)
+  }
+
+  // Nor does any remark, whatever value it's on.
+  claim every attribute in known {
+    if has_comment(attribute) and not attribute.is_assumed {
+      result.shown.has(attribute) or result.contradicted.has(attribute)
+    }
   }
 
   claim every attribute in result.contradicted { omitted.has(attribute.character) }

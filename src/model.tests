@@ -301,7 +301,7 @@ fn Expected.add_item(edit self, set: DataSet, item: Item) {
     causes = set.causes(index, values)
     if causes.is_empty() {
       sentences.push(set.characters[index].sentence(index + 1, value))
-    } else if places.get(index) is some(place) and not value.is_lone_dash {
+    } else if places.get(index) is some(place) and value.code != ",-" {
       start = "{name}: omitted {set.title(index)}, which is coded but is ruled out by "
       @warnings.push(Warning { place, messages: causes.map(cause => start + set.title(cause)) })
     }
