@@ -7,7 +7,7 @@
   The taxon then has none of its states, so none allows the dependent character, and that's omitted
   too. No wings rules out wing spots, and so the color of the spots.
 - **Is `U` (unknown) "coded anyway"?** Here it is, and gets the warning. A lone `-` (not
-  applicable) agrees with the rule, and gets none, even if a comment on it is lost.
+  applicable) agrees with the rule, and gets none, unless it has a comment that isn't blank.
 - **Should a slip that's still valid DELTA get a warning?** None of these does. Without its slash,
   `1. red 2. blue/` is one state, unless `*NUMBERS OF STATES` says otherwise. `# A/# B/` is one
   taxon. `1. < 5 mm/ 2. > 5 mm/` is the one state "5 mm", since the rest is a comment. A warning

@@ -179,7 +179,9 @@ pub fn select(known: [Attribute], omitted: Map<Int, Int>) -> Selection {
   Selection {
     shown: in_order.filter(attribute => not omitted.has(attribute.character)),
     contradicted: in_order.filter(attribute => {
-      omitted.has(attribute.character) and not attribute.is_assumed and not attribute.is_lone_dash()
+      omitted.has(attribute.character)
+        and not attribute.is_assumed
+        and (attribute.is_commented() or not attribute.is_lone_dash())
     }),
   }
 }

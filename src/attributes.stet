@@ -30,6 +30,10 @@ pub fn Attribute.as_assumed(self) -> Attribute {
 // Whether its only value is `-`, with or without comments.
 pub fn Attribute.is_lone_dash(self) -> Bool { @terms is [Term { value: :inapplicable, .. }] }
 
+pub fn Attribute.is_commented(self) -> Bool {
+  not @comment.is_empty() or @terms.any(term => not term.comment.is_empty())
+}
+
 pub fn eat(edit rest: Span, characters: [Character]) -> Attribute {
   claim if succeeds { not result.is_assumed and result.place == (old rest).place() }
   claim if succeeds {
