@@ -30,3 +30,12 @@ awk 'BEGIN {
 "$PROGRAM" deep > out
 grep -q 'Wings red' out
 test "$(grep -c blue out)" = 0
+
+# A skipped directive takes in 200,000 taxa, of which every other one has no closing slash.
+awk 'BEGIN {
+  print "*CHARACTER LIST #1. wings/ 1. red/ 2. blue/ *ITEM DESCRIPTIONS # Read/ 1,1 *PRINT WIDTH"
+  for (t = 1; t <= 100000; t++) print "# Lost " t "/ 1,2\n# Unfinished 1,2"
+}' > lost
+"$PROGRAM" lost > out 2> err
+test "$(grep -c 'is part of a \*PRINT WIDTH' err)" = 200000
+grep -q '^lost:200000: warning: the taxon Lost 100000 is' err
