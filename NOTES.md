@@ -1,19 +1,11 @@
 # Notes
 
 ## Open questions about the spec
-- **Does a range of unordered states include the states in between?** As I know DELTA, only an
-  ordered character's range does. SPEC.md makes no exception, so here `1-3` always includes state 2.
-- **What if the controlling character doesn't apply itself,** because it's ruled out or coded `-`?
-  The taxon then has none of its states, so none allows the dependent character, and that's omitted
-  too. No wings rules out wing spots, and so the color of the spots.
-- **Is `U` (unknown) "coded anyway"?** Here it is, and gets the warning. A lone `-` (not
-  applicable) agrees with the rule, and gets none, unless it has a comment that isn't blank.
-- **Should a slip that's still valid DELTA get a warning?** None of these does. Without its slash,
-  `1. red 2. blue/` is one state, unless `*NUMBERS OF STATES` says otherwise. `# A/# B/` is one
-  taxon. `1. < 5 mm/ 2. > 5 mm/` is the one state "5 mm", since the rest is a comment. A warning
-  would have to guess, and for the last it would have to read the comment's punctuation.
-- **What if two settings give a character different types or implicit values?** The later one counts,
-  with no warning, so that `1-9,1 3,2` makes an exception. It could be refused as a slip.
+- **Should rule 7 reach past a directive that's read?** In `# A/ *CHARACTER TYPES 1,OM *PRINT WIDTH 70
+  # B/`, the `*PRINT WIDTH` isn't among the items, as defined below. So B isn't named, and the only
+  warning is that the directive is skipped. The same goes for one that begins a second file of items.
+- **What should a variant inherit when a directive took in its main item?** It inherits from the last
+  main item that was read, and is refused if there's none. Only the lost item gets a warning.
 
 ## Rules that must always hold
 1. Nothing that I write inside a comment is read as data, or warned of as lost data, however deeply
@@ -39,6 +31,12 @@
   A feature or a state that's only a comment is printed as that comment.
 - A character that isn't coded isn't mentioned. One that's coded with only a comment is unknown,
   unless it's text or has an implicit value for that case.
+- A range includes the states in between for unordered characters too.
+- What depends on a controller that's omitted, or coded only `-`, is omitted.
+- An explicit `U` counts as coded, and gets the warning if it's ruled out. So does a lone `-` with a
+  comment that isn't blank. Any other lone `-` agrees with the rule, and gets none.
+- A slip that's still valid DELTA gets no warning, such as `# A/# B/`, which is one taxon.
+- Of two settings for a character's type or implicit value, the later counts, with no warning.
 - Implicit and inherited values are printed like coded ones, but get no warning if they're ruled out.
 - A variant doesn't inherit a lone `-`, with or without comments, for a character that's ruled out in
   its main item, so an implicit value applies. It inherits every other value, even one that was

@@ -230,3 +230,16 @@ test "a comment on a ruled-out - gets a warning, unless it's blank" {
     == "A: Wings absent.\nB: Wings small.\n{spots_warning}"
   expect outcome(list, "#A/ 1,1 {each("2,-", "2,-<>", "2< >,-<\n> <>")}") == "A: Wings absent."
 }
+
+test "of two settings for a type or an implicit value, the later counts, with no warning" {
+  expect outcome("*CHA TYP 1,TE 1,IN *CHA LIS #1. legs/", "#A/ 1,6") == "A: Legs 6."
+  expect outcome(insects + "*IMP VAL 1-2,1 *IMP VAL 2,2", "#A/")
+    == "A: Wings absent. Spots present."
+}
+
+test "a missing slash between states gets no warning, but a declared count catches it" {
+  list = "*CHA LIS #1. petals/ 1. red 2. blue/"
+  expect outcome(list, "#A/ 1,1") == "A: Petals red 2. blue."
+  expect outcome("{list} *NUM OF STA 1,2", "#A/ 1,1")
+    == "error: character 1's number of states is 1, not 2"
+}
