@@ -55,7 +55,12 @@ skipped directive, and each taxon that either kind takes in is named in a warnin
 A dependent character is omitted only when every state that the taxon may have rules it out. That
 counts each alternative, both sides of an `&`, and the states inside a range. A controlling character
 that's unknown, variable or not coded may have any state. One that doesn't apply has none, so its
-dependents are omitted too.
+dependents are omitted too. A variant doesn't inherit a lone `-` for a character that's ruled out in
+its main item.
+
+A slip that's still valid DELTA gets no warning. Without its first slash, `1. red 2. blue/` is one
+state, and `1. < 5 mm/ 2. > 5 mm/` is the one state "5 mm", since the rest is a comment. Declare
+`*NUMBERS OF STATES` to catch a missing slash between states.
 
 ## What's left out
 
@@ -93,22 +98,27 @@ and the code that passes one step's answer to the next, are only tested.
   that they link. It covers all of the controller's states, and rules out just what the settings do
   together, with the complement for `*APPLICABLE CHARACTERS`. Rules in a circle are refused.
 - Proved: a character is omitted if and only if one of its controllers is omitted too, or has no
-  possible state that allows it. No smaller set of omissions would heed the rules.
+  possible state that allows it. No smaller set of omissions would heed the rules. Coding `-` for a
+  character that's ruled out anyway has no effect on which of that taxon's characters are omitted.
 - Only tested: reading the settings, including which directive each came from, and that rules with
   no circle are accepted. That's tried on every way to link four characters to each other.
 
 **What's described, and what's warned of**
 - Proved: a taxon keeps every attribute that's read for it. Implicit and inherited values only fill
-  its gaps, and are marked as such.
+  its gaps, and are marked as such. The step that prepares a main item for its variants drops each
+  lone `-` that's ruled out, and nothing else.
 - Proved: the values that aren't omitted are described, each once and in the characters' order.
   Their paragraph has all of their states, numbers, units and comments, in order.
 - Proved: each omitted value gets one warning, which has its place and names its character, unless
-  it's implicit, inherited or a lone `-`. Then it gets none, and nor does a value that's described.
-- Only tested: that all of an item's attributes are read, and that data in an ignored directive gets
-  a warning; which item a variant inherits from, and that this comes before implicit values; that a
-  paragraph has no other states or numbers; the rest of the wording, including features and "or",
-  "and" and "to"; which controller a warning names; and the wrapping and printing of every paragraph
-  and warning.
+  it's implicit, inherited or a lone `-` with no comment. Then it gets none, and nor does a value
+  that's described.
+- Only tested: that all of an item's attributes and comments are read, and that a blank comment
+  counts as none; that data in an ignored directive gets a warning, and that every taxon is described
+  or warned of when ignored or skipped directives are among the items; which item a variant inherits
+  from, and that this comes before implicit values; that a `-` for what's ruled out anyway changes no
+  description of a taxon or its variants; that a paragraph has no other states or numbers; the rest
+  of the wording, including features and "or", "and" and "to"; which controller a warning names; and
+  the wrapping and printing of every paragraph and warning.
 
 **Numbers**
 - Proved: a numeric value holds exactly the signs, digits and points that were read, and its
