@@ -1,6 +1,5 @@
 // Compares whole reports with a slow model that's written from SPEC.md and NOTES.md, on generated
 // data sets.
-import arrays
 import ./report { Description, File, Report }
 import ./source { Place }
 
@@ -360,18 +359,18 @@ table Cell | choice: Choice? {
 data Row { is_variant: Bool, cells: [Cell; 5] }
 
 fn Row.item(self) -> Item {
-  codings = arrays.map(@cells, cell => {
-    cell.choice.map(first => Coding { before: none, first, second: none, after: none })
-  })
+  var codings: [Coding?; 5] = [none; 5]
+  for at, cell in @cells {
+    codings[at] =
+      cell.choice.map(first => Coding { before: none, first, second: none, after: none })
+  }
 
   Item { is_variant: @is_variant, author: none, codings }
 }
 
 fn chain(last: Kind, implicit: [Implicit?; 5], rows: [Row; 6]) -> DataSet {
-  var characters = arrays.map(implicit, it => {
-    Character { kind: :two, comment: none, hidden: none, implicit: it }
-  })
-
+  var characters = [Character { kind: :two, comment: none, hidden: none, implicit: none }; 5]
+  for at, edit character in characters { character.implicit = implicit[at] }
   characters[4].kind = last
   drawn_rules = List.filled_by(4, at => Dependency {
     directive: :dependent,
