@@ -1,11 +1,9 @@
 # Notes
 
 ## Open questions about the spec
-- **Should rule 7 reach past a directive that's read?** In `# A/ *CHARACTER TYPES 1,OM *PRINT WIDTH 70
-  # B/`, the `*PRINT WIDTH` isn't among the items, as defined below. So B isn't named, and the only
-  warning is that the directive is skipped. The same goes for one that begins a second file of items.
-- **What should a variant inherit when a directive took in its main item?** It inherits from the last
-  main item that was read, and is refused if there's none. Only the lost item gets a warning.
+- **Should `*CHARACTER NOTES` among the items cost a variant its main item?** Its `#1.` is a `#` without
+  `+`, so it's warned of as a taxon, and a variant that's read next is refused. Notes that come before
+  the items, or in a file of their own, have no such effect.
 
 ## Rules that must always hold
 1. Nothing that I write inside a comment is read as data, or warned of as lost data, however deeply
@@ -13,16 +11,34 @@
 2. A range of states means every state from one end to the other, both in the description and when
    it controls another character.
 3. A character is omitted only when every state that my taxon may have rules it out.
-4. Whatever I coded is either in the description or named in a warning.
+4. Whatever I coded is either in the description or named in a warning, unless I chose to leave it
+   out.
 5. My numbers are printed as I wrote them, and never rounded.
 6. A mistake in my files is reported with its file and line, and no description is printed from them.
 7. Every taxon in my items is either described or has a warning at its line, whatever directives
-   stand among them.
+   stand among them, unless I chose to leave it out.
 8. Coding `-` for a character that's ruled out anyway changes no description, of that taxon or of
    its variants.
+9. Choosing never changes a value: for a chosen taxon and character, what's described, omitted or
+   warned of is just as when everything is chosen.
+10. Paragraphs and headings never lose, repeat or reorder a value.
+11. A heading is printed exactly once for a taxon if a character that it covers is described, and
+    otherwise never.
 
 ## Other rules
-- Characters are described in the list's order, and neighbors with the same subject share a sentence.
+- Characters are described in the list's order, and neighbors with the same subject share a sentence
+  if they're in the same paragraph.
+- A paragraph begins at each character that has a heading or is in `*NEW PARAGRAPHS AT CHARACTERS`,
+  described or not. A heading covers the characters up to the next heading's, chosen or not.
+- A heading isn't given a capital. Only comments may follow its slash. One that a later heading
+  replaces is still checked.
+- What isn't chosen is still read and checked, rules out other characters and is inherited. Of the
+  warnings, it loses only the one that a coded character is ruled out.
+- A taxon that a directive took in has no number, and `--taxon` doesn't match it.
+- `--taxon` compares exactly, so case and spaces count. Every NAME that matches no chosen taxon is
+  named, after the warnings. Any mistake in the data is reported in place of that.
+- Directives that leave no taxon are reported at the last `*EXCLUDE ITEMS` that lists something. The
+  warnings come before that error, and before any mistake in `*INCLUDE ITEMS` or `*EXCLUDE ITEMS`.
 - A sentence begins with a capital, unless that would change a word such as "pH" or "β-carotene".
 - An item's comments are printed in parentheses, and so are comments nested in any printed comment.
   A comment in a taxon's name is taken for its author, and printed without them.
@@ -51,12 +67,14 @@
 - A slash ends a name, a feature, a state or a unit only before a blank, a comment or the end, so
   "and/or" is ordinary text. `#` and `*` have their meaning only at the start of a word.
 - In an ignored directive, such as `*COMMENT`, each word before the first `#` gets a warning if it
-  may be data: one like `3,1` anywhere, a lone number after items, and a closing slash after a
+  may be data: one like `3,1` anywhere, a lone number among the items, and a closing slash after a
   character list. Text in angle brackets gets none.
-- An ignored or skipped directive is *among the items* if the last one before it in the same file
-  that is neither is `*ITEM DESCRIPTIONS`. There, a skipped one gets those warnings too, and in both
+- An ignored or skipped directive is *among the items* if `*ITEM DESCRIPTIONS` comes before it in its
+  file, with no `*CHARACTER LIST` between them. There, a skipped one gets those warnings too, and in both
   each `#` that would have begun a taxon gets one, with the taxon's name if that can be made out.
   Elsewhere, an ignored one gets a warning for just its first `#`, and a skipped one only its own.
+- A variant that's read is an error if its main item, the last `#` without `+` through the files as
+  they're named, was taken in by a directive among the items. That `#` needn't have a name.
 - A mistake in a phrase or an attribute is reported at the line of the word that's wrong, and one
   about a whole taxon at its `#`. A line ends with LF, CR LF or CR. Data with no characters or no
   taxa has no line to report.
