@@ -38,9 +38,13 @@ option or a file that can't be read, and 101 if the descriptions couldn't be wri
 Each word of a directive's name can be cut to three letters.
 
 Every directive runs to the next `*`, even one that's ignored or skipped. So after a `*COMMENT` among
-your items, write `*ITEM DESCRIPTIONS` again before the next taxon. What looks like data in an
-ignored directive gets a warning, unless it's in angle brackets. Among the items, the same goes for a
-skipped directive, and each taxon that either kind takes in is named in a warning at its own line.
+your items, write `*ITEM DESCRIPTIONS` again before the next taxon. Each file of items needs its own
+`*ITEM DESCRIPTIONS` too. What looks like data in an ignored directive gets a warning, unless it's in
+angle brackets.
+
+A directive is among the items if `*ITEM DESCRIPTIONS` comes before it in its file, with no
+`*CHARACTER LIST` between them. There, a skipped directive gets those warnings too, and each taxon
+that either kind takes in is named in a warning at its own line.
 
 | Attribute | Description |
 |-|-|

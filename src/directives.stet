@@ -24,7 +24,10 @@ pub data Directive { name: Name, body: Span }
 pub const capitals = ascii_set_where(c => c is 'A'..='Z')
 
 pub fn read(source: Source, edit warnings: List<Problem>) -> List<Directive> {
-  var rest = source.span(), directives = List<Directive>(), last_read: Name? = none
+  var rest = source.span(), directives = List<Directive>()
+
+  // The last directive that was read, except that only a character list ends the items.
+  var interrupted: Name? = none
   rest.skip_blanks_and_comments()
   while not rest.is_empty() {
     if not rest.eat("*") { fail rest.expected("a directive such as *CHARACTER LIST") }
@@ -33,8 +36,8 @@ pub fn read(source: Source, edit warnings: List<Problem>) -> List<Directive> {
       start = body
       phrase = eat_unsupported_name(edit body)
       warnings.push(start.problem("*{phrase} isn't supported, so it's skipped"))
-      if last_read == Name.item_descriptions {
-        warnings.append(unread_data(phrase, body, interrupted: last_read))
+      if interrupted == Name.item_descriptions {
+        warnings.append(unread_data(phrase, body, interrupted))
       }
 
       continue
@@ -44,9 +47,9 @@ pub fn read(source: Source, edit warnings: List<Problem>) -> List<Directive> {
     directives.push(Directive { name, body })
     if name.is_ignored {
       if name is not :comment | :show { skip_count(edit body) }
-      warnings.append(unread_data(name.phrase, body, interrupted: last_read))
-    } else {
-      last_read = name
+      warnings.append(unread_data(name.phrase, body, interrupted))
+    } else if interrupted != Name.item_descriptions or name is :character_list {
+      interrupted = name
     }
   }
 

@@ -36,7 +36,8 @@ table Item   | code: Str                    | printed: Str? {
   signed     | " @ <5 mm or >5 mm/"         | none
 }
 
-data Interruption { kind: Kind, words: List<Word>, items: List<Item> }
+// A directive that's read may come first.
+data Interruption { follows_read: Bool, kind: Kind, words: List<Word>, items: List<Item> }
 
 // Each begins with *ITEM DESCRIPTIONS.
 data Stretch { items: List<Item>, interruptions: List<Interruption> }
@@ -67,6 +68,7 @@ fn Expected.write_item(edit self, item: Item) -> (Int, Text?) {
 }
 
 fn Expected.interrupt(edit self, interruption: Interruption) {
+  if interruption.follows_read { _ = @write("*CHARACTER TYPES 1,OM") }
   kind = interruption.kind
   start = @write("*{kind.phrase}{kind.count}")
   if kind.is_skipped {

@@ -179,11 +179,23 @@ test "each taxon that a *COMMENT takes in gets a warning, with its name if it ha
     """
 }
 
+test "a directive is still among the items after one that's read" {
+  expect outcome(
+    insects,
+    "\n# A/ 1,2\n*NUMBER OF CHARACTERS 3\n*PRINT WIDTH 70\n# Briza media/ 1,1",
+  ) == """
+    A: Wings small.
+    4: *PRINT WIDTH isn't supported, so it's skipped
+    4: '70' is part of a *PRINT WIDTH, so it isn't read
+    5: the taxon Briza media is part of a *PRINT WIDTH, so it isn't read
+    """
+}
+
 test "a directive that isn't among the items doesn't have its entries taken for taxa" {
   notes = "*CHARACTER NOTES 1,2 #1. a/ #2. b/"
   skipped = "*CHARACTER NOTES isn't supported, so it's skipped"
   expect outcome(insects + notes, "#A/") == "A: \n5: {skipped}"
-  expect outcome(insects, "#A/ *CHA TYP 1,UM {notes}") == "A: \n1: {skipped}"
+  expect outcome(insects, "#A/ *CHA LIS *CHA TYP 1,UM {notes}") == "A: \n1: {skipped}"
   expect outcome(insects + "*COMMENT #4. a/ #5. b/", "#A/")
     == "A: \n5: this '#' is part of a *COMMENT, so it isn't read"
 
