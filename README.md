@@ -44,7 +44,8 @@ angle brackets.
 
 A directive is among the items if `*ITEM DESCRIPTIONS` comes before it in its file, with no
 `*CHARACTER LIST` between them. There, a skipped directive gets those warnings too, and each taxon
-that either kind takes in is named in a warning at its own line.
+that either kind takes in is named in a warning at its own line. If it's a main item, a variant of it
+that is read is an error.
 
 | Attribute | Description |
 |-|-|

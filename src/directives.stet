@@ -1,5 +1,5 @@
 // Splits a file into its directives, such as `*CHARACTER LIST` and the data that follows it.
-import ./source { Problem, Source, Span, digits }
+import ./source { Place, Problem, Source, Span, digits }
 
 // An ignored directive is accepted, but has no bearing on a description.
 pub table Name             | phrase: Str                | is_ignored: Bool {
@@ -19,7 +19,11 @@ pub table Name             | phrase: Str                | is_ignored: Bool {
   maximum_number_of_states | "MAXIMUM NUMBER OF STATES" | true
 }
 
-pub data Directive { name: Name, body: Span }
+pub data Directive {
+  name: Name?,  // None if it's skipped.
+  body: Span,
+  takes_in_items: Bool = false,  // It's ignored or skipped, and among the items.
+}
 
 pub const capitals = ascii_set_where(c => c is 'A'..='Z')
 
@@ -32,23 +36,22 @@ pub fn read(source: Source, edit warnings: List<Problem>) -> List<Directive> {
   while not rest.is_empty() {
     if not rest.eat("*") { fail rest.expected("a directive such as *CHARACTER LIST") }
     var body = rest.eat_until_mark('*')
+    is_among_items = interrupted == Name.item_descriptions
     name = Name.all.first_where(name => after_phrase(body, name.phrase) is not none) else {
       start = body
       phrase = eat_unsupported_name(edit body)
       warnings.push(start.problem("*{phrase} isn't supported, so it's skipped"))
-      if interrupted == Name.item_descriptions {
-        warnings.append(unread_data(phrase, body, interrupted))
-      }
-
+      if is_among_items { warnings.append(unread_data(phrase, body, interrupted)) }
+      directives.push(Directive { name: none, body, takes_in_items: is_among_items })
       continue
     }
 
     body = after_phrase(body, name.phrase) else panic("the phrase just matched")
-    directives.push(Directive { name, body })
+    directives.push(Directive { name, body, takes_in_items: is_among_items and name.is_ignored })
     if name.is_ignored {
       if name is not :comment | :show { skip_count(edit body) }
       warnings.append(unread_data(name.phrase, body, interrupted))
-    } else if interrupted != Name.item_descriptions or name is :character_list {
+    } else if not is_among_items or name is :character_list {
       interrupted = name
     }
   }
@@ -160,6 +163,32 @@ pub fn entries(directives: [Directive], name: Name) -> List<Span> {
   }
 
   found
+}
+
+// What follows the `#` of an item that's read. `lost_main` is the place of the last main item that
+// a directive took in since the item before this one was read.
+pub data Item { entry: Span, lost_main: Place? }
+
+pub fn items(directives: [Directive]) -> List<Item> {
+  var found = List<Item>(), lost_main: Place? = none
+  for at, directive in directives {
+    for entry in entries(directives[at..at + 1], :item_descriptions) {
+      found.push(Item { entry, lost_main: lost_main.take() })
+    }
+
+    if directive.takes_in_items { lost_main = last_main_item(directive.body) else lost_main }
+  }
+
+  found
+}
+
+fn last_main_item(take rest: Span) -> Place? {
+  var last: Place? = none
+  loop {
+    _ = rest.eat_until_mark('#')
+    if not rest.eat("#") { return last }
+    if rest.peek() != '+' { last = rest.place() }
+  }
 }
 
 // Calls `eat_setting` at each word of the directives with this name, such as the `3-5,RN` of

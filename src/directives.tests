@@ -3,9 +3,8 @@ fn outline(text: Str) -> Text {
   source = Source.new("f", text)
   var warnings = List<Problem>()
   found = read(source, edit warnings) catch problem { return "error: {problem.message}" }
-  (found.map(directive => "{directive.name.name}") + warnings.map(warning => warning.message)).join(
-    "; "
-  )
+  names = found.filter_map(directive => directive.name).map(name => "{name.name}")
+  (names + warnings.map(warning => warning.message)).join("; ")
 }
 
 test "names can be cut to three letters, and needn't begin a line" {

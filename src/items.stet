@@ -1,7 +1,7 @@
 // The items: each taxon's name, and the values that are known for it.
 import ./attributes { Attribute }
 import ./characters { Character }
-import ./directives { eat_taxon_name }
+import ./directives { Item, eat_taxon_name }
 import ./source { Place, Problem, Span }
 import ./values { Term }
 
@@ -19,7 +19,7 @@ spec fn keeps_all(now: Taxon, before: Taxon) -> Bool {
 
 // Reads what follows an item's `#`. A variant, which begins with `#+`, only codes how it differs
 // from `main`, the last item that wasn't a variant.
-pub fn read(take rest: Span, characters: [Character], main: Taxon?) -> Taxon {
+pub fn read(item: Item, characters: [Character], main: Taxon?) -> Taxon {
   // Every attribute that's read is kept as it is, and any other is marked as assumed.
   claim if succeeds {
     every attributes.eat(_, _) returned coded { result.attributes.get(coded.character) == coded }
@@ -31,12 +31,19 @@ pub fn read(take rest: Span, characters: [Character], main: Taxon?) -> Taxon {
     }
   }
 
+  var rest = item.entry
   place = rest.place()
   is_variant = rest.eat("+")
   name = eat_taxon_name(edit rest)
   if name.is_empty() { fail Problem { place, message: "this taxon has no name" } }
 
   var taxon = Taxon { name, is_variant, attributes: Map() }
+  if is_variant and item.lost_main is some(lost) {
+    message = "the variant {name} has no main item, since the one at {lost.file}:{lost.line} "
+      + "is part of a directive that isn't read"
+    fail Problem { place, message }
+  }
+
   if is_variant and main is none {
     fail Problem { place, message: "the variant {name} has to follow a main item" }
   }

@@ -1,6 +1,7 @@
 // Puts generated directives among the items, and expects each taxon to be described or warned of.
 import ./mistakes { line_end_count }
 import ./report { File }
+import ./source { Place, Problem }
 
 // The count is the number that the directive is known to take.
 table Kind | phrase: Str                | count: Str | is_skipped: Bool {
@@ -50,6 +51,7 @@ data Expected {
   count: Int = 0,
   described: List<Text> = ["First"],
   warnings: List<Text> = [],
+  is_main_lost: Bool = false,
 }
 
 // Adds the code, and returns the line that it begins on.
@@ -84,7 +86,28 @@ fn Expected.interrupt(edit self, interruption: Interruption) {
   for item in interruption.items {
     (line, name) = @write_item(item)
     @warnings.push("{line}: {name.map(it => "the taxon {it}") else "this '#'"} {why}")
+    if not item.code.starts_with("+") { @is_main_lost = true }
   }
+}
+
+// A variant of a lost main item has to be refused. It's then given a main item, so that the rest of
+// the data is still tried.
+fn Expected.add_read_item(edit self, item: Item) {
+  if item is :variant and @is_main_lost {
+    var refused = copy self
+    place = Place { file: "f", line: refused.write_item(item).0 }
+    files = [File { name: "f", contents: refused.text.bytes }]
+    expect refusal_place(files) == place
+    @add_read_item(:plain)
+  }
+
+  @is_main_lost = false
+  if @write_item(item) is (_, some(name)) { @described.push(name) }
+}
+
+fn refusal_place(files: [File]) -> Place? {
+  _ = report.describe(files) catch Problem(problem) { return problem.place }
+  none
 }
 
 test "every taxon is described, or has one warning at its line" (
@@ -95,7 +118,7 @@ test "every taxon is described, or has one warning at its line" (
   for stretch in stretches {
     _ = expected.write("*ITEM DESCRIPTIONS")
     for item in stretch.items.filter(item => item.printed is not none) {
-      if expected.write_item(item) is (_, some(name)) { expected.described.push(name) }
+      expected.add_read_item(item)
     }
 
     for interruption in stretch.interruptions { expected.interrupt(interruption) }
@@ -105,4 +128,43 @@ test "every taxon is described, or has one warning at its line" (
   expect found.descriptions.map(description => description.name) == expected.described
   expect found.warnings.map(warning => "{warning.place.line}: {warning.message}")
     == expected.warnings
+}
+
+test "a variant is refused if a directive took in its main item" {
+  text = """
+    *CHA LIS #1. awns/ 1. present/ 2. absent/ *ITEM DESCRIPTIONS
+    # Agrostis canina/ 1,1
+    *COMMENT checked to here
+    # Poa annua/ 1,2
+    *ITEM DESCRIPTIONS
+    #+ Poa annua (alpine)/
+    """
+  expect report.describe([File { name: "f", contents: text.bytes }]) fails Problem {
+    place: Place { file: "f", line: 6 },
+    message: "the variant Poa annua (alpine) has no main item, since the one at f:4 is part of a directive that isn't read",
+  }
+}
+
+// What may stand between a main item and a variant, with `|` where the next file begins. If it has
+// a main item, `is_lost` says whether a directive takes that in.
+table Between  | code: Str                               | is_lost: Bool? {
+  main         | "*ITE DES # B/"                         | false
+  resumed      | "*ITE DES"                              | none
+  ignored_main | "*ITE DES *COMMENT # B/ #+ C/"          | true
+  skipped_main | "*ITE DES *CHA TYP 1,OM *PRINT WIDTH #" | true
+  lost_variant | "*ITE DES *SHOW no#2 <# B/> #+ C/"      | none
+  after_list   | "*CHA LIS *CHARACTER NOTES #1. a/"      | none
+  next_file    | "|*CHARACTER NOTES #1. a/"              | none
+}
+
+test "a variant is refused just when the last main item is lost, in whatever file" {
+  between = [each(Between.all), each(Between.all), each(Between.all)]
+  text = "*CHA LIS #1. wings/ 1. absent/ *ITE DES # A/ {between.map(it => it.code).join(" ")}"
+  var files = text.split('|').map(part => File { name: "f", contents: part.bytes })
+  files.push(File { name: "last", contents: "*ITE DES\n#+ V/".bytes })
+  if between.filter_map(it => it.is_lost).last() == true {
+    expect report.describe(files) fails Problem { place: Place { file: "last", line: 2 }, .. }
+  } else {
+    expect report.describe(files).descriptions.last()?.name == "V"
+  }
 }

@@ -40,8 +40,8 @@ pub fn describe(files: [File]) -> Report {
   rules = dependencies.read(all, list)
 
   var descriptions = List<Description>(), main_taxon: Taxon? = none
-  for entry in directives.entries(all, :item_descriptions) {
-    var taxon = items.read(entry, list, main_taxon)
+  for item in directives.items(all) {
+    var taxon = items.read(item, list, main_taxon)
     omitted = applicability.ruled_out(rules, taxon.attributes)
     descriptions.push(describe_taxon(taxon, list, omitted, edit warnings))
     if not taxon.is_variant {
