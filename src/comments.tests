@@ -13,8 +13,9 @@ fn outcome(contents: [u8]) -> List<Text> {
     }
   }
 
-  lines = found.descriptions.map(description => "{description.name}: {description.paragraph}")
-    + found.warnings.map(warning => "{warning.place.line}: {warning.message}")
+  lines = found.descriptions.map(
+    description => "{description.name}: {description.paragraphs.join(" ¶ ")}"
+  ) + found.warnings.map(warning => "{warning.place.line}: {warning.message}")
   lines.map(line => without_marked(line))
 }
 

@@ -2,21 +2,22 @@
 import ./source { Place, Problem, Source, Span, digits }
 
 // An ignored directive is accepted, but has no bearing on a description.
-pub table Name             | phrase: Str                | is_ignored: Bool {
-  character_list           | "CHARACTER LIST"           | false
-  character_types          | "CHARACTER TYPES"          | false
-  number_of_characters     | "NUMBER OF CHARACTERS"     | false
-  numbers_of_states        | "NUMBERS OF STATES"        | false
-  implicit_values          | "IMPLICIT VALUES"          | false
-  dependent_characters     | "DEPENDENT CHARACTERS"     | false
-  inapplicable_characters  | "INAPPLICABLE CHARACTERS"  | false
-  applicable_characters    | "APPLICABLE CHARACTERS"    | false
-  item_descriptions        | "ITEM DESCRIPTIONS"        | false
-  comment                  | "COMMENT"                  | true
-  show                     | "SHOW"                     | true
-  data_buffer_size         | "DATA BUFFER SIZE"         | true
-  maximum_number_of_items  | "MAXIMUM NUMBER OF ITEMS"  | true
-  maximum_number_of_states | "MAXIMUM NUMBER OF STATES" | true
+pub table Name             | phrase: Str                    | is_ignored: Bool {
+  character_list           | "CHARACTER LIST"               | false
+  character_types          | "CHARACTER TYPES"              | false
+  number_of_characters     | "NUMBER OF CHARACTERS"         | false
+  numbers_of_states        | "NUMBERS OF STATES"            | false
+  implicit_values          | "IMPLICIT VALUES"              | false
+  dependent_characters     | "DEPENDENT CHARACTERS"         | false
+  inapplicable_characters  | "INAPPLICABLE CHARACTERS"      | false
+  applicable_characters    | "APPLICABLE CHARACTERS"        | false
+  item_descriptions        | "ITEM DESCRIPTIONS"            | false
+  new_paragraphs           | "NEW PARAGRAPHS AT CHARACTERS" | false
+  comment                  | "COMMENT"                      | true
+  show                     | "SHOW"                         | true
+  data_buffer_size         | "DATA BUFFER SIZE"             | true
+  maximum_number_of_items  | "MAXIMUM NUMBER OF ITEMS"      | true
+  maximum_number_of_states | "MAXIMUM NUMBER OF STATES"     | true
 }
 
 pub data Directive {
@@ -204,6 +205,13 @@ pub fn each_setting(directives: [Directive], name: Name, eat_setting: fn(edit Sp
       rest.skip_blanks_and_comments()
     }
   }
+}
+
+// Returns all that the directives with this name list, in numbers and ranges such as `1 4-6`.
+pub fn numbers(directives: [Directive], name: Name, noun: Str, count: Int) -> Set<Int> {
+  var found = Set<Int>()
+  each_setting(directives, name, (edit rest) => found.extend(eat_numbers(edit rest, noun, count)))
+  found
 }
 
 // Eats `3` or `3-5`, and returns all the numbers that it covers.

@@ -19,6 +19,7 @@ const sound = [
     "~*ITEM DESCRIPTIONS~#~Fly~<L.,~1758>/~1<when~dry>,2-3<or~so>/V~3,2-4~4<under~bark>~"
       + "#+~Gnat~<Meigen>/~2,2~",
   ),
+  ("flora", "~*NEW PARAGRAPHS AT CHARACTERS~2~3-4~"),
 ]
 
 // `wrong` replaces `right`, and its `^` marks the place that has to be reported.
@@ -68,6 +69,8 @@ const mistakes = [
   mistake("3,2-4", "^3,2(-4", "expected ')'"),
   mistake("3,2-4", "^1<when~wet>,1<or~so>", "character 1 is coded twice"),
   mistake("4<under~bark>", "^4,1", "expected text in angle brackets"),
+  mistake("~3-4", "~^3-5", "there's no character 5"),
+  mistake("~3-4", "~^4-3", "the range 4-3 is backward"),
 ]
 
 table Gap    | text: Str {

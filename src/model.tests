@@ -316,7 +316,10 @@ fn Expected.add_item(edit self, set: DataSet, item: Item) {
 
   if inherited is none { @main_values = passed_on }
   @ruled_out.push(ruled_out)
-  @descriptions.push(Description { name, paragraph: sentences.join(" ") })
+  @descriptions.push(Description {
+    name,
+    paragraphs: if sentences.is_empty() { [] } else { [sentences.join(" ")] },
+  })
 }
 
 fn DataSet.expected(self) -> Expected {

@@ -5,11 +5,11 @@ import ./comments { Masked }
 import ./dependencies
 import ./directives { Directive }
 import ./items { Taxon }
-import ./sentences
+import ./paragraphs { Plan }
 import ./source { Problem, Source, Span }
 
 pub data File { name: Text, contents: List<u8> }
-pub data Description { name: Text, paragraph: Text }
+pub data Description { name: Text, paragraphs: List<Text> }
 pub data Report { descriptions: List<Description>, warnings: List<Problem> }
 
 // There are no characters, or no taxa. The warnings name any taxa that a directive took in.
@@ -21,7 +21,7 @@ pub fn describe(files: [File]) -> Report {
   claim never uses Masked.unmasked except [Span.prose, Span.expected]
 
   // Each taxon is described without just what the rules that were read rule out for it.
-  claim before describe_taxon(taxon, _, omitted, _) {
+  claim before describe_taxon(taxon, _, omitted, _, _) {
     any dependencies.read(_, _) returned rules {
       omitted == applicability.ruled_out(rules, taxon.attributes)
     }
@@ -38,12 +38,13 @@ pub fn describe(files: [File]) -> Report {
 
   list = characters.read(all)
   rules = dependencies.read(all, list)
+  plan = paragraphs.read(all, list.size)
 
   var descriptions = List<Description>(), main_taxon: Taxon? = none
   for item in directives.items(all) {
     var taxon = items.read(item, list, main_taxon)
     omitted = applicability.ruled_out(rules, taxon.attributes)
-    descriptions.push(describe_taxon(taxon, list, omitted, edit warnings))
+    descriptions.push(describe_taxon(taxon, list, omitted, plan, edit warnings))
     if not taxon.is_variant {
       taxon.drop_ruled_out_dashes(omitted)
       main_taxon = taxon
@@ -61,10 +62,12 @@ fn describe_taxon(
   taxon: Taxon,
   list: [Character],
   omitted: Map<Int, Int>,
+  plan: Plan,
   edit warnings: List<Problem>,
 ) -> Description {
   spec chosen = applicability.select(taxon.attributes.values(), omitted)
-  claim result.name == taxon.name and result.paragraph == sentences.paragraph(chosen.shown, list)
+  claim result.name == taxon.name
+  claim result.paragraphs == plan.divide(chosen.shown).map(paragraph => paragraph.text(list))
 
   // It adds one warning for each contradicted value, which has its place and names its character.
   spec earlier = old warnings
@@ -83,5 +86,8 @@ fn describe_taxon(
     warnings.push(Problem { place: attribute.place, message })
   }
 
-  Description { name: taxon.name, paragraph: sentences.paragraph(selection.shown, list) }
+  Description {
+    name: taxon.name,
+    paragraphs: plan.divide(selection.shown).map(paragraph => paragraph.text(list)),
+  }
 }

@@ -17,7 +17,9 @@ fn outcome(list: Str, items_text: Str) -> Text {
     File { name: "items", contents: concat(["*ITE DES ", items_text]) },
   ]
   report = describe(files) catch Problem(problem) { return "error: {problem.message}" }
-  lines = report.descriptions.map(description => "{description.name}: {description.paragraph}")
+  lines = report.descriptions.map(
+    description => "{description.name}: {description.paragraphs.join(" ¶ ")}"
+  )
   (lines + report.warnings.map(warning => "{warning.place.line}: {warning.message}")).join("\n")
 }
 
@@ -254,4 +256,13 @@ test "a missing slash between states gets no warning, but a declared count catch
   expect outcome(list, "#A/ 1,1") == "A: Petals red 2. blue."
   expect outcome("{list} *NUM OF STA 1,2", "#A/ 1,1")
     == "error: character 1's number of states is 1, not 2"
+}
+
+test "a paragraph begins at each character that's named, described or not" {
+  list = "{plants} *NEW PARAGRAPHS AT CHARACTERS 5-6 1 *NEW PAR AT CHA 3 <4> *NEW PAR AT CHA"
+  expect outcome(list, "#A/ 1,1 2,1 3,2 4,20 7,5 #B/ 6,1 #C/").lines() == [
+    "A: Petals white. Leaves ovate. ¶ Leaves 2 cm long. Stamens (per flower) 20. ¶ pH of sap 5.",
+    "B: Écologie: wild.",
+    "C: ",
+  ]
 }
