@@ -6,7 +6,7 @@ import ./source { Problem }
 pub const every_part = """
   *SHOW all *NUM OF CHA 4 *NUM OF STA 1,3 *CHA TYP 3,RN 4,TE *IMP VAL 1-2,1:2
   *DEP CHA 1,1/3:2-3 *APP CHA 2,1-2:3:4 *CHA LIS #1. é <b <c>>/ 1. d/ 2. e/ 3. f/
-  #2. <g>/ 1. h/ 2. i/ #3. j/ mm/ #4. k/
+  #2. <g>/ 1. h/ 2. i/ #3. j/ mm/ #4. k/ *ITE SUB #2. m <n>/ *NEW PAR AT CHA 3-4
   *ITE DES # A <L.>/ 1<a>,1-3<b>/1&2/- 2 3,(-1-)2.5-3-4(-5)/V 4<é> #+ B/ 1,1 2,U
   """
 

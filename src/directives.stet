@@ -12,6 +12,7 @@ pub table Name             | phrase: Str                    | is_ignored: Bool {
   inapplicable_characters  | "INAPPLICABLE CHARACTERS"      | false
   applicable_characters    | "APPLICABLE CHARACTERS"        | false
   item_descriptions        | "ITEM DESCRIPTIONS"            | false
+  item_subheadings         | "ITEM SUBHEADINGS"             | false
   new_paragraphs           | "NEW PARAGRAPHS AT CHARACTERS" | false
   comment                  | "COMMENT"                      | true
   show                     | "SHOW"                         | true

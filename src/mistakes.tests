@@ -19,7 +19,10 @@ const sound = [
     "~*ITEM DESCRIPTIONS~#~Fly~<L.,~1758>/~1<when~dry>,2-3<or~so>/V~3,2-4~4<under~bark>~"
       + "#+~Gnat~<Meigen>/~2,2~",
   ),
-  ("flora", "~*NEW PARAGRAPHS AT CHARACTERS~2~3-4~"),
+  (
+    "flora",
+    "~*NEW PARAGRAPHS AT CHARACTERS~2~3-4~*ITEM SUBHEADINGS~#~3.~Limbs~<a~note>/~#~3.~Legs/~",
+  ),
 ]
 
 // `wrong` replaces `right`, and its `^` marks the place that has to be reported.
@@ -71,6 +74,12 @@ const mistakes = [
   mistake("4<under~bark>", "^4,1", "expected text in angle brackets"),
   mistake("~3-4", "~^3-5", "there's no character 5"),
   mistake("~3-4", "~^4-3", "the range 4-3 is backward"),
+  mistake("3.~Limbs", "^5.~Limbs", "there's no character 5"),
+  mistake("3.~Limbs", "^Limbs", "expected a character number"),
+  mistake("3.~Limbs", "^3~Limbs", "expected '.'"),
+  mistake("3.~Limbs", "^3.", "character 3's heading has no words"),
+  mistake("Legs/", "^Legs", "a heading has to end with '/'"),
+  mistake("Legs/", "Legs/~^4.~Home/", "expected nothing more after a heading"),
 ]
 
 table Gap    | text: Str {

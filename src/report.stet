@@ -67,7 +67,7 @@ fn describe_taxon(
 ) -> Description {
   spec chosen = applicability.select(taxon.attributes.values(), omitted)
   claim result.name == taxon.name
-  claim result.paragraphs == plan.divide(chosen.shown).map(paragraph => paragraph.text(list))
+  claim result.paragraphs == plan.divide(chosen.shown).map(paragraph => plan.text(paragraph, list))
 
   // It adds one warning for each contradicted value, which has its place and names its character.
   spec earlier = old warnings
@@ -88,6 +88,6 @@ fn describe_taxon(
 
   Description {
     name: taxon.name,
-    paragraphs: plan.divide(selection.shown).map(paragraph => paragraph.text(list)),
+    paragraphs: plan.divide(selection.shown).map(paragraph => plan.text(paragraph, list)),
   }
 }
