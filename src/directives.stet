@@ -14,6 +14,8 @@ pub table Name             | phrase: Str                    | is_ignored: Bool {
   item_descriptions        | "ITEM DESCRIPTIONS"            | false
   item_subheadings         | "ITEM SUBHEADINGS"             | false
   new_paragraphs           | "NEW PARAGRAPHS AT CHARACTERS" | false
+  include_characters       | "INCLUDE CHARACTERS"           | false
+  exclude_characters       | "EXCLUDE CHARACTERS"           | false
   comment                  | "COMMENT"                      | true
   show                     | "SHOW"                         | true
   data_buffer_size         | "DATA BUFFER SIZE"             | true

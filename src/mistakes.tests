@@ -21,7 +21,8 @@ const sound = [
   ),
   (
     "flora",
-    "~*NEW PARAGRAPHS AT CHARACTERS~2~3-4~*ITEM SUBHEADINGS~#~3.~Limbs~<a~note>/~#~3.~Legs/~",
+    "~*NEW PARAGRAPHS AT CHARACTERS~2~3-4~*ITEM SUBHEADINGS~#~3.~Limbs~<a~note>/~#~3.~Legs/~"
+      + "*INCLUDE CHARACTERS~1-3~*EXCLUDE CHARACTERS~1-1~",
   ),
 ]
 
@@ -80,6 +81,9 @@ const mistakes = [
   mistake("3.~Limbs", "^3.", "character 3's heading has no words"),
   mistake("Legs/", "^Legs", "a heading has to end with '/'"),
   mistake("Legs/", "Legs/~^4.~Home/", "expected nothing more after a heading"),
+  mistake("~1-3", "~^0-3", "there's no character 0"),
+  mistake("~1-3", "~^1,3", "expected a space"),
+  mistake("~1-1", "~^2-1", "the range 2-1 is backward"),
 ]
 
 table Gap    | text: Str {

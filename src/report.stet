@@ -1,6 +1,7 @@
 // Turns DELTA files into descriptions and warnings. It uses no ports.
 import ./applicability
 import ./characters { Character }
+import ./choices { Choice }
 import ./comments { Masked }
 import ./dependencies
 import ./directives { Directive }
@@ -21,7 +22,7 @@ pub fn describe(files: [File]) -> Report {
   claim never uses Masked.unmasked except [Span.prose, Span.expected]
 
   // Each taxon is described without just what the rules that were read rule out for it.
-  claim before describe_taxon(taxon, _, omitted, _, _) {
+  claim before describe_taxon(taxon, _, omitted, _, _, _) {
     any dependencies.read(_, _) returned rules {
       omitted == applicability.ruled_out(rules, taxon.attributes)
     }
@@ -39,12 +40,13 @@ pub fn describe(files: [File]) -> Report {
   list = characters.read(all)
   rules = dependencies.read(all, list)
   plan = paragraphs.read(all, list.size)
+  chosen_characters = choices.read_characters(all, list.size)
 
   var descriptions = List<Description>(), main_taxon: Taxon? = none
   for item in directives.items(all) {
     var taxon = items.read(item, list, main_taxon)
     omitted = applicability.ruled_out(rules, taxon.attributes)
-    descriptions.push(describe_taxon(taxon, list, omitted, plan, edit warnings))
+    descriptions.push(describe_taxon(taxon, list, omitted, chosen_characters, plan, edit warnings))
     if not taxon.is_variant {
       taxon.drop_ruled_out_dashes(omitted)
       main_taxon = taxon
@@ -62,23 +64,29 @@ fn describe_taxon(
   taxon: Taxon,
   list: [Character],
   omitted: Map<Int, Int>,
+  chosen: Choice,
   plan: Plan,
   edit warnings: List<Problem>,
 ) -> Description {
-  spec chosen = applicability.select(taxon.attributes.values(), omitted)
+  // Choosing only filters what would be described, or warned of, if everything were chosen.
+  spec whole = applicability.select(taxon.attributes.values(), omitted)
+  spec shown = whole.shown.filter(attribute => chosen.has(attribute.character))
+  spec contradicted = whole.contradicted.filter(attribute => chosen.has(attribute.character))
   claim result.name == taxon.name
-  claim result.paragraphs == plan.divide(chosen.shown).map(paragraph => plan.text(paragraph, list))
+  claim result.paragraphs == plan.divide(shown).map(paragraph => plan.text(paragraph, list))
 
   // It adds one warning for each contradicted value, which has its place and names its character.
   spec earlier = old warnings
-  claim earlier.is_prefix_of(warnings) and warnings.size == earlier.size + chosen.contradicted.size
-  claim every at, attribute in chosen.contradicted {
+  claim earlier.is_prefix_of(warnings) and warnings.size == earlier.size + contradicted.size
+  claim every at, attribute in contradicted {
     warnings[earlier.size + at].place == attribute.place
       and list.get(attribute.character - 1) is some(character)
       and warnings[earlier.size + at].message.contains(character.title())
   }
 
-  selection = applicability.select(taxon.attributes.values(), omitted)
+  var selection = applicability.select(taxon.attributes.values(), omitted)
+  selection.shown.retain(attribute => chosen.has(attribute.character))
+  selection.contradicted.retain(attribute => chosen.has(attribute.character))
   for attribute in selection.contradicted {
     controller = omitted.get(attribute.character) else panic("what's contradicted is omitted")
     message = "{taxon.name}: omitted {list[attribute.character - 1].title()}, which is coded but "

@@ -289,3 +289,22 @@ test "a heading is printed as written, without comments, and gets a period if it
   expect outcome("{plants} *ITE SUB <c> # 1. {written}/<d>", "#A/ 1,1")
     == "A: {printed} Petals white."
 }
+
+test "lists of characters add up, EXCLUDE wins, and an empty list has no effect" {
+  choice = each(
+    "*INCLUDE CHARACTERS 3 1",
+    "*INC CHA 3 *INC CHA *INC CHA 1 1 <2>",
+    "*EXCLUDE CHARACTERS 2 *INC CHA <1>",
+    "*EXC CHA 2 *INC CHA 1-3 *EXC CHA",
+  )
+  expect outcome(insects + choice, "#A/ 1,2 2,2 3,1") == "A: Wings small. Dots red."
+  expect outcome(insects + "*INC CHA 2 *EXC CHA 2", "#A/ 1,2 2,2 3,1") == "A: "
+}
+
+test "a character that isn't chosen still rules out others and is checked, but gets no warning" {
+  list = insects + wings_then_spots
+  expect outcome("{list} *INC CHA 2", "#A/ 1,1 2,2 3,1") == "A: \n{spots_warning}"
+  expect outcome("{list} *INC CHA 1", "#A/ 1,1 2,2 3,1") == "A: Wings absent."
+  expect outcome("{list} *INC CHA 1", "#A/ 2,3")
+    == "error: character 2: there's no state 3 (they go from 1 to 2)"
+}
