@@ -1,5 +1,5 @@
 // Which characters and taxa are to be described.
-import ./directives { Directive }
+import ./directives { Directive, Name }
 
 // The numbers that the INCLUDE and EXCLUDE directives of one kind list.
 pub data Choice { included: Set<Int>, excluded: Set<Int> }
@@ -13,4 +13,21 @@ pub fn read_characters(all: [Directive], count: Size) -> Choice {
     included: directives.numbers(all, :include_characters, "character", count),
     excluded: directives.numbers(all, :exclude_characters, "character", count),
   }
+}
+
+// If there are items, at least one has to be chosen.
+pub fn read_items(all: [Directive], count: Size) -> Choice {
+  choice = Choice {
+    included: directives.numbers(all, :include_items, "taxon", count),
+    excluded: directives.numbers(all, :exclude_items, "taxon", count),
+  }
+
+  if count == 0 { return choice }
+  for number in 1..count + 1 {
+    if choice.has(number) { return choice }
+  }
+
+  last = all.last_where(it => it.name == Name.exclude_items and not it.body.is_all_comments())
+    else panic("only an exclusion can leave no taxon")
+  fail last.body.problem("*EXCLUDE ITEMS leaves no taxon to describe")
 }

@@ -8,7 +8,9 @@ import ./source { Problem }
 fn outcome(contents: [u8]) -> List<Text> {
   found = report.describe([File { name: "f", contents }]) catch e {
     return match e {
-      Problem(problem) => [without_marked("error {problem.place.line}: {problem.message}")]
+      Problem(problem) | report.UnmetChoice { problem, .. } => [
+        without_marked("error {problem.place.line}: {problem.message}"),
+      ]
       report.Missing(missing) => [missing.message]
     }
   }

@@ -8,12 +8,13 @@ pub const every_part = """
   *DEP CHA 1,1/3:2-3 *APP CHA 2,1-2:3:4 *CHA LIS #1. é <b <c>>/ 1. d/ 2. e/ 3. f/
   #2. <g>/ 1. h/ 2. i/ #3. j/ mm/ #4. k/ *ITE SUB #2. m <n>/ *NEW PAR AT CHA 3-4
   *ITE DES # A <L.>/ 1<a>,1-3<b>/1&2/- 2 3,(-1-)2.5-3-4(-5)/V 4<é> #+ B/ 1,1 2,U
+  *INC ITE 1-2
   """
 
 // Damaged input may be refused, but never with a panic, a hang or a line that isn't in the file.
 fn expect_survived(contents: [u8]) {
   found = report.describe([File { name: "f", contents }]) catch e {
-    if e is Problem(problem) {
+    if e is Problem(problem) | report.UnmetChoice { problem, .. } {
       expect 1 <= problem.place.line <= line_end_count(contents.utf8_lossy()) + 1
     }
 

@@ -16,6 +16,8 @@ pub table Name             | phrase: Str                    | is_ignored: Bool {
   new_paragraphs           | "NEW PARAGRAPHS AT CHARACTERS" | false
   include_characters       | "INCLUDE CHARACTERS"           | false
   exclude_characters       | "EXCLUDE CHARACTERS"           | false
+  include_items            | "INCLUDE ITEMS"                | false
+  exclude_items            | "EXCLUDE ITEMS"                | false
   comment                  | "COMMENT"                      | true
   show                     | "SHOW"                         | true
   data_buffer_size         | "DATA BUFFER SIZE"             | true

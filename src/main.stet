@@ -45,6 +45,10 @@ fn main() -> u8 {
         for warning in missing.warnings { print_problem("warning", warning) }
         io.print_error("delta: error: {missing.message}")
       }
+      report.UnmetChoice(unmet) => {
+        for warning in unmet.warnings { print_problem("warning", warning) }
+        print_problem("error", unmet.problem)
+      }
       io.Error(reason) => return io.report(2, "delta: {reason}")
     }
 

@@ -105,3 +105,28 @@ test "the command prints each taxon or a warning at its line, however few are re
     }
   })
 }
+
+test "a mistake in choosing the items is an error at its line" with scenarios {
+  (input, message) = each(
+    ("*INC ITE 1\n2-3", "there's no taxon 3 (they go from 1 to 2)"),
+    ("*EXC ITE\n0", "there's no taxon 0 (they go from 1 to 2)"),
+    ("*EXC ITE\n2-1\n", "the range 2-1 is backward"),
+    ("*INC ITE 1\n# Bee/", "expected a taxon number, but found '#'"),
+    ("*EXC ITE 1\n*EXC ITE 2\n*EXC ITE <1>", "*EXCLUDE ITEMS leaves no taxon to describe"),
+    ("\n*EXC ITE 2\n*INC ITE 2", "*EXCLUDE ITEMS leaves no taxon to describe"),
+  )
+  with_tool(() => {
+    expect run_command("chars - items", input: input)
+      == CommandResult { exit_code: 1, stderr: "-:2: error: {message}\n" }
+  })
+}
+
+test "a taxon that's lost is named before the error that its number is missing" with scenarios {
+  with_tool(() => {
+    expect run_command("chars -", input: "*INC ITE 1\n*ITE DES *COMMENT # Bee/") == CommandResult {
+      exit_code: 1,
+      stderr: "-:2: warning: the taxon Bee is part of a *COMMENT, so it isn't read\n"
+        + "-:1: error: there's no taxon 1 (they go from 1 to 0)\n",
+    }
+  })
+}

@@ -16,6 +16,9 @@ pub data Report { descriptions: List<Description>, warnings: List<Problem> }
 // There are no characters, or no taxa. The warnings name any taxa that a directive took in.
 pub data Missing { message: Text, warnings: List<Problem> = [] }
 
+// A mistake in choosing the items. The warnings may say why, since a lost taxon has no number.
+pub data UnmetChoice { problem: Problem, warnings: List<Problem> }
+
 // The directives may be in any order, and in any of the files.
 pub fn describe(files: [File]) -> Report {
   // No parser sees inside a comment, except as words to print or to quote in an error.
@@ -41,19 +44,27 @@ pub fn describe(files: [File]) -> Report {
   rules = dependencies.read(all, list)
   plan = paragraphs.read(all, list.size)
   chosen_characters = choices.read_characters(all, list.size)
+  all_items = directives.items(all)
+  chosen_items = choices.read_items(all, all_items.size) catch problem {
+    fail UnmetChoice { problem, warnings }
+  }
 
   var descriptions = List<Description>(), main_taxon: Taxon? = none
-  for item in directives.items(all) {
+  for index, item in all_items {
     var taxon = items.read(item, list, main_taxon)
     omitted = applicability.ruled_out(rules, taxon.attributes)
-    descriptions.push(describe_taxon(taxon, list, omitted, chosen_characters, plan, edit warnings))
+    if chosen_items.has(index + 1) {
+      description = describe_taxon(taxon, list, omitted, chosen_characters, plan, edit warnings)
+      descriptions.push(description)
+    }
+
     if not taxon.is_variant {
       taxon.drop_ruled_out_dashes(omitted)
       main_taxon = taxon
     }
   }
 
-  if descriptions.is_empty() {
+  if all_items.is_empty() {
     fail Missing { message: "no file has *ITEM DESCRIPTIONS with a taxon in them", warnings }
   }
 
