@@ -31,3 +31,9 @@ pub fn read_items(all: [Directive], count: Size) -> Choice {
     else panic("only an exclusion can leave no taxon")
   fail last.body.problem("*EXCLUDE ITEMS leaves no taxon to describe")
 }
+
+// Whether `--taxon` with this name asks for the taxon. "Poa" matches "Poa annua" but not
+// "Poacites".
+pub fn matches(wanted: Str, taxon_name: Str) -> Bool {
+  taxon_name.strip_prefix(wanted) is some(rest) and (rest.is_empty() or rest.starts_with(" "))
+}

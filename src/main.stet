@@ -9,16 +9,21 @@ import ./source { Problem }
 data Options {
   files: Files,
   width: Size = 80,  // wrap at this column, or 0 for no wrapping
+  taxa: List<Text>,  // describe only the taxa whose names are NAME, or begin with NAME and a space
 }
 
 type Files = List<cli.FileOrDash> where it.size > 0
 
-Options is cli.Cli { files as "FILE", width as "-w --width" }
+Options is cli.Cli {
+  files as "FILE", width as "-w --width", taxa as "--taxon NAME"
+}
 
-fn read_report(files: [cli.FileOrDash]) -> Report {
-  report.describe(files.map(file => {
+fn read_report(options: Options) -> Report {
+  files = options.files.map(file => {
     report.File { name: file.text(), contents: io.reader_or_stdin(file.path()).read_all() }
-  }))
+  })
+
+  report.describe(files, options.taxa)
 }
 
 fn print_problem(severity: Str, problem: Problem) {
@@ -32,13 +37,13 @@ fn main() -> u8 {
 
   // A mistake is followed by a message, and the exit code says so.
   claim if succeeds {
-    after report.describe(_) failed _ { io.print_error called }
+    after report.describe(_, _) failed _ { io.print_error called }
   }
 
   claim if succeeds { report.describe never failed or result == 1 }
 
   options = cli.read<Options>("delta") catch e { return cli.report(e) }
-  found = read_report(options.files) catch e {
+  found = read_report(options) catch e {
     match e {
       Problem(problem) => print_problem("error", problem)
       report.Missing(missing) => {
@@ -56,6 +61,12 @@ fn main() -> u8 {
   }
 
   for warning in found.warnings { print_problem("warning", warning) }
+  for name in found.unmatched {
+    io.print_error("delta: error: no chosen taxon matches '{name}'")
+  }
+
+  if not found.unmatched.is_empty() { return 2 }
+
   io.with_stdout(add => {
     for index, description in found.descriptions {
       if index > 0 { add("\n") }

@@ -130,3 +130,43 @@ test "a taxon that's lost is named before the error that its number is missing" 
     }
   })
 }
+
+const bees = "*ITE DES # Apis mellifera <L., 1758>/ # Apisoma/ # Apis/ # Bombus/ *EXC ITE 4"
+
+test "--taxon matches whole words at the start of a printed name, and prints a taxon once"
+    with scenarios {
+  (options, printed) = each(
+    ("--taxon Apis", "Apis mellifera L., 1758|Apis"),
+    ("--taxon 'Apis mellifera L., 1758'", "Apis mellifera L., 1758"),
+    ("--taxon Apis --taxon 'Apis mellifera' --taxon Apis", "Apis mellifera L., 1758|Apis"),
+    ("--taxon Apisoma --taxon 'Apis mellifera'", "Apis mellifera L., 1758|Apisoma"),
+  )
+  stdout = printed.split('|').map(name => "{name}\n  Nothing to describe.\n").join("\n")
+  with_tool(() => {
+    expect run_command("{options} chars -", input: bees) == CommandResult { stdout }
+  })
+}
+
+test "a name that matches no chosen taxon exits with 2, and prints no description" with scenarios {
+  name = each("Bombus", "apis", "Api", "Apis ", "mellifera", "")
+  with_tool(() => {
+    expect run_command("--taxon Apis --taxon '{name}' chars -", input: bees)
+      == CommandResult { exit_code: 2, stderr: "delta: error: no chosen taxon matches '{name}'\n" }
+  })
+}
+
+test "each unmatched name follows the warnings, unless the data has a mistake" with scenarios {
+  command = "--taxon Bee --taxon Ant chars items -"
+  with_tool(() => {
+    expect run_command(command, input: "*ITE DES *COMMENT # Bee/") == CommandResult {
+      exit_code: 2,
+      stderr: "-:1: warning: the taxon Bee is part of a *COMMENT, so it isn't read\n"
+        + "delta: error: no chosen taxon matches 'Bee'\n"
+        + "delta: error: no chosen taxon matches 'Ant'\n",
+    }
+
+    for input in ["*EXC ITE 1-2", "*INC ITE 3", "*EXC CHA 3", "*ITE DES # Wasp/ 1,3"] {
+      expect run_command(command, input: input).exit_code == 1
+    }
+  })
+}

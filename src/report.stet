@@ -11,7 +11,12 @@ import ./source { Problem, Source, Span }
 
 pub data File { name: Text, contents: List<u8> }
 pub data Description { name: Text, paragraphs: List<Text> }
-pub data Report { descriptions: List<Description>, warnings: List<Problem> }
+
+pub data Report {
+  descriptions: List<Description>,
+  warnings: List<Problem>,
+  unmatched: List<Text>,  // The wanted names that match no chosen taxon.
+}
 
 // There are no characters, or no taxa. The warnings name any taxa that a directive took in.
 pub data Missing { message: Text, warnings: List<Problem> = [] }
@@ -19,8 +24,9 @@ pub data Missing { message: Text, warnings: List<Problem> = [] }
 // A mistake in choosing the items. The warnings may say why, since a lost taxon has no number.
 pub data UnmetChoice { problem: Problem, warnings: List<Problem> }
 
-// The directives may be in any order, and in any of the files.
-pub fn describe(files: [File]) -> Report {
+// The directives may be in any order, and in any of the files. If any names are wanted, they narrow
+// the taxa that the directives choose.
+pub fn describe(files: [File], wanted: [Text] = []) -> Report {
   // No parser sees inside a comment, except as words to print or to quote in an error.
   claim never uses Masked.unmasked except [Span.prose, Span.expected]
 
@@ -53,7 +59,8 @@ pub fn describe(files: [File]) -> Report {
   for index, item in all_items {
     var taxon = items.read(item, list, main_taxon)
     omitted = applicability.ruled_out(rules, taxon.attributes)
-    if chosen_items.has(index + 1) {
+    is_wanted = wanted.is_empty() or wanted.any(name => choices.matches(name, taxon.name))
+    if is_wanted and chosen_items.has(index + 1) {
       description = describe_taxon(taxon, list, omitted, chosen_characters, plan, edit warnings)
       descriptions.push(description)
     }
@@ -68,7 +75,8 @@ pub fn describe(files: [File]) -> Report {
     fail Missing { message: "no file has *ITEM DESCRIPTIONS with a taxon in them", warnings }
   }
 
-  Report { descriptions, warnings }
+  unmatched = wanted.filter(name => not descriptions.any(it => choices.matches(name, it.name)))
+  Report { descriptions, warnings, unmatched }
 }
 
 fn describe_taxon(
