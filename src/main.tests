@@ -170,3 +170,212 @@ test "each unmatched name follows the warnings, unless the data has a mistake" w
     }
   })
 }
+
+const grass_specs = """
+  *CHARACTER TYPES 1,RN 3,OM 4,RN 7,TE
+  *IMPLICIT VALUES 2,2
+  *DEPENDENT CHARACTERS 5,2:6
+  """
+
+const grass_chars = """
+  *CHARACTER LIST
+  #1. culms <height>/ cm high/
+  #2. culms/ 1. woody/ 2. herbaceous/
+  #3. blades <shape>/ 1. linear/ 2. lanceolate/ 3. ovate/
+  #4. blades <width>/ mm wide/
+  #5. awns/ 1. present/ 2. absent/
+  #6. awns <position>/ 1. apical/ 2. dorsal/
+  #7. <distribution>/
+  """
+
+const grass_items = """
+  *ITEM DESCRIPTIONS
+  # Agrostis canina <L.>/ 1,20-70 3,1 4,1-3 5,1 6,2 7<Europe>
+  # Poa annua <L.>/ 1,5-30 3,1-3 5,2 6,1
+  #+ Poa annua (alpine)/ 1,2-8
+  # Poacites/ 7<fossil>
+  """
+
+fn with_grasses(flora: Str, scene: fn()) {
+  files: [(Str, [u8])] = [
+    ("specs", grass_specs),
+    ("chars", grass_chars),
+    ("items", grass_items),
+    ("flora", flora),
+  ]
+  scenarios.run(main, autostart: false, files: files, scene)
+}
+
+const awns_warning = "items:3: warning: Poa annua L.: omitted character 6 'awns (position)', "
+  + "which is coded but is ruled out by character 5 'awns'\n"
+
+test "a flora has headed paragraphs, without the characters that it excludes" with scenarios {
+  flora = """
+    *ITEM SUBHEADINGS
+    #3. Foliage/
+    #1. Habit/
+    #5. Spikelets: <see #6. Awns/ 1,2>/
+    #3. Leaves./
+    *NEW PARAGRAPHS AT CHARACTERS 6
+    *EXCLUDE CHARACTERS 7
+    """
+  stdout = """
+    Agrostis canina L.
+      Habit. Culms 20–70 cm high; herbaceous.
+
+      Leaves. Blades linear; 1–3 mm wide.
+
+      Spikelets: Awns present.
+
+      Awns dorsal.
+
+    Poa annua L.
+      Habit. Culms 5–30 cm high; herbaceous.
+
+      Leaves. Blades linear to lanceolate to ovate.
+
+      Spikelets: Awns absent.
+
+    Poa annua (alpine)
+      Habit. Culms 2–8 cm high; herbaceous.
+
+      Leaves. Blades linear to lanceolate to ovate.
+
+      Spikelets: Awns absent.
+
+    Poacites
+      Habit. Culms herbaceous.
+
+    """
+  with_grasses(flora, () => {
+    expect run_command("specs chars items flora") == CommandResult { stdout, stderr: awns_warning }
+  })
+}
+
+test "a heading waits for a later paragraph, and paragraphs are wrapped" with scenarios {
+  flora = """
+    *ITE SUB #6. Other notes/
+    *NEW PAR AT CHA 4 7
+    *INC ITE 4 1
+    *INC ITE 2
+    """
+  stdout = """
+    Agrostis canina L.
+      Culms 20–70 cm high; herbaceous.
+      Blades linear.
+
+      Blades 1–3 mm wide. Awns present.
+
+      Other notes. Awns dorsal.
+
+      Distribution: Europe.
+
+    Poa annua L.
+      Culms 5–30 cm high; herbaceous. Blades
+      linear to lanceolate to ovate.
+
+      Awns absent.
+
+    Poacites
+      Culms herbaceous.
+
+      Other notes. Distribution: fossil.
+
+    """
+  with_grasses(flora, () => {
+    expect run_command("--width 40 specs chars items flora")
+      == CommandResult { stdout, stderr: awns_warning }
+  })
+}
+
+test "a taxon with nothing left gets no heading" with scenarios {
+  flora = """
+    *EXCLUDE CHARACTERS 5
+    *INCLUDE CHARACTERS 4-6
+    *INCLUDE ITEMS
+    *EXCLUDE ITEMS 3-4
+    *ITEM SUBHEADINGS #5. Spikelets/
+    """
+  stdout = """
+    Agrostis canina L.
+      Blades 1–3 mm wide.
+
+      Spikelets. Awns dorsal.
+
+    Poa annua L.
+      Nothing to describe.
+
+    """
+  with_grasses(flora, () => {
+    expect run_command("specs chars items flora") == CommandResult { stdout, stderr: awns_warning }
+  })
+}
+
+test "a variant that's chosen by name inherits from an excluded main item" with scenarios {
+  flora = "*EXCLUDE ITEMS 2"
+  stdout = """
+    Poa annua (alpine)
+      Culms 2–8 cm high; herbaceous. Blades linear to lanceolate to ovate. Awns absent.
+
+    """
+  with_grasses(flora, () => {
+    expect run_command("--width 0 --taxon Poa --taxon 'Poa annua' specs chars items flora")
+      == CommandResult { stdout }
+  })
+}
+
+test "--taxon can't bring back an excluded taxon" with scenarios {
+  flora = "*EXCLUDE ITEMS 1"
+  with_grasses(flora, () => {
+    expect run_command("--taxon Poacites --taxon Agrostis specs chars items flora")
+      == CommandResult {
+        exit_code: 2,
+        stderr: "delta: error: no chosen taxon matches 'Agrostis'\n",
+      }
+  })
+}
+
+test "a number that's no item is an error at its own line" with scenarios {
+  with_grasses("*INCLUDE CHARACTERS 1-7\n*INCLUDE ITEMS 1\n  3-5\n", () => {
+    expect run_command("specs chars items flora") == CommandResult {
+      exit_code: 1,
+      stderr: "flora:3: error: there's no taxon 5 (they go from 1 to 4)\n",
+    }
+  })
+}
+
+test "a taxon that's lost after a directive that's read is named" with scenarios {
+  flora = """
+    *ITEM DESCRIPTIONS
+    # Poacites/ 7<fossil>
+    *NUMBER OF CHARACTERS 7
+    *PRINT WIDTH 70
+    # Briza media/ 5,2
+    """
+  with_grasses(flora, () => {
+    expect run_command("specs chars flora") == CommandResult {
+      stdout: "Poacites\n  Culms herbaceous. Distribution: fossil.\n",
+      stderr: "flora:4: warning: *PRINT WIDTH isn't supported, so it's skipped\n"
+        + "flora:4: warning: '70' is part of a *PRINT WIDTH, so it isn't read\n"
+        + "flora:5: warning: the taxon Briza media is part of a *PRINT WIDTH, so it isn't read\n",
+    }
+  })
+}
+
+test "a variant of a lost main item prints no description" with scenarios {
+  flora = """
+    *ITEM DESCRIPTIONS
+    # Agrostis canina/ 5,1 6,2
+    *COMMENT checked to here
+    # Poa annua/ 5,2
+    *ITEM DESCRIPTIONS
+    #+ Poa annua (alpine)/ 1,2-8
+    """
+  with_grasses(flora, () => {
+    expect run_command("specs chars flora") == CommandResult {
+      exit_code: 1,
+      stderr: "flora:6: error: the variant Poa annua (alpine) has no main item, since the one at "
+        + "flora:4 is part of a directive that isn't read\n",
+    }
+  })
+}
