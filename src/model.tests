@@ -266,14 +266,15 @@ fn DataSet.title(self, index: Index) -> Text {
 }
 
 // A warning may name any of the controllers that rule its character out.
-data Warning { place: Place, messages: List<Text> }
+data Warning { item: Size, character: Index, place: Place, messages: List<Text> }
 
 data Expected {
   items: Text = "*ITEM DESCRIPTIONS",
   descriptions: List<Description> = [],
   warnings: List<Warning> = [],
-  main_values: List<Value?>? = none,  // What the last item that wasn't a variant passes on.
-  ruled_out: List<List<Index>> = [],  // For each item.
+  main_values: List<Value?>? = none,     // What the last item that wasn't a variant passes on.
+  ruled_out: List<List<Index>> = [],     // For each item.
+  sentences: List<Map<Int, Text>> = [],  // For each item, by the character's index.
 }
 
 fn Expected.add_item(edit self, set: DataSet, item: Item) {
@@ -294,15 +295,16 @@ fn Expected.add_item(edit self, set: DataSet, item: Item) {
     }
   }
 
-  var sentences = List<Text>()
+  var sentences = Map<Int, Text>()
   for index, maybe in values {
     value = maybe else continue
     causes = set.causes(index, values)
     if causes.is_empty() {
-      sentences.push(set.characters[index].sentence(index + 1, value))
+      sentences[index] = set.characters[index].sentence(index + 1, value)
     } else if places.get(index) is some(place) and value.code != ",-" {
       start = "{name}: omitted {set.title(index)}, which is coded but is ruled out by "
-      @warnings.push(Warning { place, messages: causes.map(cause => start + set.title(cause)) })
+      messages = causes.map(cause => start + set.title(cause))
+      @warnings.push(Warning { item: @descriptions.size, character: index, place, messages })
     }
   }
 
@@ -316,9 +318,10 @@ fn Expected.add_item(edit self, set: DataSet, item: Item) {
 
   if inherited is none { @main_values = passed_on }
   @ruled_out.push(ruled_out)
+  @sentences.push(sentences)
   @descriptions.push(Description {
     name,
-    paragraphs: if sentences.is_empty() { [] } else { [sentences.join(" ")] },
+    paragraphs: if sentences.is_empty() { [] } else { [sentences.values().join(" ")] },
   })
 }
 
@@ -329,19 +332,24 @@ fn DataSet.expected(self) -> Expected {
   expected
 }
 
-fn DataSet.describe(self, items: Str) -> Report {
+fn DataSet.describe(self, items: Str, flora: Str = "", wanted: [Text] = []) -> Report {
   var list = "*CHARACTER LIST"
   for index, character in @characters { list.add(character.code(index + 1)) }
-  report.describe([
+  files = [
+    File { name: "flora", contents: flora.bytes },
     File { name: "specs", contents: @specifications().into_bytes() },
     File { name: "items", contents: items.bytes },
     File { name: "chars", contents: list.bytes },
-  ])
+  ]
+  report.describe(files, wanted)
 }
 
 fn expect_as_modeled(set: DataSet) {
   expected = set.expected()
-  found = set.describe(expected.items)
+  expect_report(set.describe(expected.items), expected)
+}
+
+fn expect_report(found: Report, expected: Expected) {
   expect found.descriptions == expected.descriptions
   expect found.warnings.map(warning => warning.place)
     == expected.warnings.map(warning => warning.place)
@@ -411,4 +419,106 @@ test "coding - for what's ruled out anyway changes no description, even a varian
   expect set.describe(dashed.expected().items).descriptions
     == set.describe(expected.items).descriptions
   expect_as_modeled(dashed)
+}
+
+// Which of the INCLUDE and EXCLUDE directives list a character or an item.
+type Listing = neither | included | excluded | both
+
+fn is_chosen(listings: [Listing], at: Int) -> Bool {
+  match listings[at] {
+    :included => true
+    :excluded | :both => false
+    :neither => not listings.any(listing => listing is :included | :both)
+  }
+}
+
+fn listings_code(listings: [Listing], kind: Str) -> Text {
+  var text = "*INCLUDE {kind} *EXCLUDE {kind}"
+  for at, listing in reverse listings {
+    if listing is :excluded | :both { text.add(" *EXCLUDE {kind} {at + 1}") }
+    if listing is :included | :both { text.add(" *INCLUDE {kind} {at + 1}") }
+  }
+
+  text
+}
+
+// How a data set is divided, and what's chosen from it. `items` repeats if there are more than six.
+data Flora {
+  headings: [Bool; 5],
+  breaks: [Bool; 5],
+  characters: [Listing; 5],
+  items: [Listing; 6],
+  wanted: [Index?; 2],
+  comment: Comment?,
+}
+
+fn Flora.code(self, items: [Listing]) -> Text {
+  var text = "{listings_code(@characters, "CHARACTERS")} {listings_code(items, "ITEMS")}"
+  hidden = code_of(@comment)
+  for index in reverse 0..5 {
+    if @headings[index] {
+      text.add(" *ITEM SUBHEADINGS #{index + 1}. H{index} {hidden}/")
+    }
+
+    if @breaks[index] {
+      text.add(" *NEW PARAGRAPHS AT CHARACTERS {hidden} {index + 1}")
+    }
+  }
+
+  text
+}
+
+fn Flora.paragraphs(self, sentences: Map<Int, Text>) -> List<Text> {
+  var paragraphs: List<List<Text>> = [[]], waiting_heading: Text? = none
+  for index in 0..5 {
+    if @headings[index] or @breaks[index] { paragraphs.push([]) }
+    if @headings[index] { waiting_heading = "H{index}." }
+    if is_chosen(@characters, index) and sentences.get(index) is some(sentence) {
+      edit paragraph = paragraphs[paragraphs.size - 1]
+      if waiting_heading.take() is some(heading) { paragraph.push(heading) }
+      paragraph.push(sentence)
+    }
+  }
+
+  paragraphs.filter(paragraph => not paragraph.is_empty()).map(paragraph => paragraph.join(" "))
+}
+
+// The model cuts and divides the report that has everything, so choosing can't change its values.
+fn expect_cut_as_modeled(set: DataSet, flora: Flora) {
+  whole = set.expected()
+  items = List.filled_by(whole.descriptions.size, at => flora.items[at % 6])
+  chosen = List.filled_by(items.size, at => at).filter(at => is_chosen(items, at))
+  wanted = flora.wanted.filter_map(at => at)
+  names = wanted.map(at => "A{at}")
+  if chosen.is_empty() {
+    expect set.describe(whole.items, flora.code(items), names) fails report.UnmetChoice { .. }
+    return
+  }
+
+  printed = chosen.filter(at => wanted.is_empty() or wanted.any(it => it == at))
+  descriptions = printed.map(at => Description {
+    name: whole.descriptions[at].name,
+    paragraphs: flora.paragraphs(whole.sentences[at]),
+  })
+
+  warnings = whole.warnings.filter(warning => {
+    printed.has(warning.item) and is_chosen(flora.characters, warning.character)
+  })
+
+  found = set.describe(whole.items, flora.code(items), names)
+  expect_report(found, Expected { descriptions, warnings })
+  expect found.unmatched == wanted.filter(at => not chosen.has(at)).map(at => "A{at}")
+}
+
+test "a flora agrees with the model" (set: DataSet, flora: Flora) {
+  expect_cut_as_modeled(set, flora)
+}
+
+test "choosing changes no value, even among variants that undo rules" (
+  last: Kind,
+  implicit: [Implicit?; 5],
+  rows: [Row; 6],
+  flora: Flora,
+) {
+  expect_cut_as_modeled(chain(last, implicit, rows), flora)
 }
