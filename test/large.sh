@@ -19,6 +19,26 @@ awk 'BEGIN {
 test "$(grep -c 'Part199 none to small to lost (a/b). Part1000 small.$' out)" = 4999
 test "$(tail -n 1 out)" = '  Part1000 none.'
 test "$(grep -c 'warning: Taxon 5000: omitted' err)" = 199
+mv out whole
+
+# The same taxa, with a paragraph for each character and a heading for every ten.
+awk 'BEGIN {
+  print "*NEW PARAGRAPHS AT CHARACTERS 1-1000 *EXCLUDE CHARACTERS 191 *EXCLUDE ITEMS 2-10"
+  print "*ITEM SUBHEADINGS"
+  for (c = 991; c >= 1; c -= 10) print "#" c ". From " c "/"
+}' > flora
+"$PROGRAM" many flora > out 2> err
+test "$(grep -c '^  From 191\. Part192 none' out)" = 4990
+test "$(grep -c '^  From' out)" = $((4990 * 21 + 1))
+test "$(grep -c '^  ' out)" = $((4990 * 199 + 1))
+test "$(grep -c 'warning: Taxon 5000: omitted' err)" = 198
+
+# Half of them, each by its name.
+awk 'BEGIN { for (t = 1; t <= 2500; t++) print "--taxon=Taxon " t }' > names
+(IFS='
+' && "$PROGRAM" --width 0 $(cat names) many > out 2> err)
+head -n 7499 whole | cmp - out
+test ! -s err
 
 # A comment that's nested a million deep, and then 200,000 comments in a row.
 awk 'BEGIN {
