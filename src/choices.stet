@@ -5,6 +5,9 @@ import ./directives { Directive, Name }
 pub data Choice { included: Set<Int>, excluded: Set<Int> }
 
 pub fn Choice.has(self, number: Int) -> Bool {
+  claim if @excluded.has(number) { not result }
+  claim if not @excluded.has(number) { result == (@included.size == 0 or @included.has(number)) }
+
   (@included.is_empty() or @included.has(number)) and not @excluded.has(number)
 }
 
@@ -17,6 +20,10 @@ pub fn read_characters(all: [Directive], count: Size) -> Choice {
 
 // If there are items, at least one has to be chosen.
 pub fn read_items(all: [Directive], count: Size) -> Choice {
+  claim if succeeds and count > 0 {
+    any number in 1..=count { result.has(number) }
+  }
+
   choice = Choice {
     included: directives.numbers(all, :include_items, "taxon", count),
     excluded: directives.numbers(all, :exclude_items, "taxon", count),
@@ -35,5 +42,7 @@ pub fn read_items(all: [Directive], count: Size) -> Choice {
 // Whether `--taxon` with this name asks for the taxon. "Poa" matches "Poa annua" but not
 // "Poacites".
 pub fn matches(wanted: Str, taxon_name: Str) -> Bool {
+  claim result == (taxon_name == wanted or (wanted.bytes + [' ']).is_prefix_of(taxon_name.bytes))
+
   taxon_name.strip_prefix(wanted) is some(rest) and (rest.is_empty() or rest.starts_with(" "))
 }

@@ -35,6 +35,11 @@ fn main() -> u8 {
   claim never uses Stdout except [io.with_stdout, cli.read, cli.report]
   claim before io.with_stdout(_) { report.describe returned _ }
 
+  // Nor is one printed if a name matched nothing.
+  claim before io.with_stdout(_) {
+    every report.describe(_, _) returned described { described.unmatched.is_empty() }
+  }
+
   // A mistake is followed by a message, and the exit code says so.
   claim if succeeds {
     after report.describe(_, _) failed _ { io.print_error called }
