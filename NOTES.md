@@ -1,9 +1,9 @@
 # Notes
 
 ## Open questions about the spec
-- **Should `*CHARACTER NOTES` among the items cost a variant its main item?** Its `#1.` is a `#` without
-  `+`, so it's warned of as a taxon, and a variant that's read next is refused. Notes that come before
-  the items, or in a file of their own, have no such effect.
+- **Should `*CHARACTER NOTES` among the items cost a variant its main item?** Its `#1.` is a `#`
+  without `+`, so it's warned of as a taxon, and a variant that's read next is refused. Notes that
+  come before the items, or in a file of their own, have no such effect.
 
 ## Rules that must always hold
 1. Nothing that I write inside a comment is read as data, or warned of as lost data, however deeply
@@ -69,10 +69,11 @@
 - In an ignored directive, such as `*COMMENT`, each word before the first `#` gets a warning if it
   may be data: one like `3,1` anywhere, a lone number among the items, and a closing slash after a
   character list. Text in angle brackets gets none.
-- An ignored or skipped directive is *among the items* if `*ITEM DESCRIPTIONS` comes before it in its
-  file, with no `*CHARACTER LIST` between them. There, a skipped one gets those warnings too, and in both
-  each `#` that would have begun a taxon gets one, with the taxon's name if that can be made out.
-  Elsewhere, an ignored one gets a warning for just its first `#`, and a skipped one only its own.
+- An ignored or skipped directive is *among the items* if `*ITEM DESCRIPTIONS` comes before it in
+  its file, with no `*CHARACTER LIST` between them. There, a skipped one gets those warnings too,
+  and in both each `#` that would have begun a taxon gets one, with the taxon's name if that can be
+  made out. Elsewhere, an ignored one gets a warning for just its first `#`, and a skipped one only
+  its own.
 - A variant that's read is an error if its main item, the last `#` without `+` through the files as
   they're named, was taken in by a directive among the items. That `#` needn't have a name.
 - A mistake in a phrase or an attribute is reported at the line of the word that's wrong, and one

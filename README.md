@@ -15,12 +15,15 @@ character list and items. They can be in any order, or all in one file. `-` is s
     Repens niger Jones
       Body 3 mm long; black. Wings absent. Antennae threadlike; 11 segments long.
 
-`--width N` wraps at column N in place of 80, and `--width 0` doesn't wrap.
+`--width N` wraps at column N in place of 80, and `--width 0` doesn't wrap. `--taxon NAME`
+describes only the taxa whose printed name is NAME, or begins with NAME and a space. It can be
+repeated.
 
 Warnings and errors go to standard error. The exit code is 0 if the descriptions were printed, even
 with warnings. It's 1 for a mistake in the data, and then only the first mistake is printed. If that
-is that no taxon was read, the warnings come before it, since they may say why. It's 2 for a wrong
-option or a file that can't be read, and 101 if the descriptions couldn't be written.
+is that no taxon was read, or is in the choice of items, the warnings come before it, since they may
+say why. It's 2 for a wrong option, a file that can't be read or a NAME that matches no chosen taxon,
+and 101 if the descriptions couldn't be written.
 
 ## What it reads
 
@@ -33,6 +36,9 @@ option or a file that can't be read, and 101 if the descriptions couldn't be wri
 | `*APPLICABLE CHARACTERS` | The same form, but it's the other states that rule them out |
 | `*IMPLICIT VALUES` | `6,1:2`: state 1 if an item leaves character 6 out, and 2 if it gives just `6` |
 | `*NUMBER OF CHARACTERS`, `*NUMBERS OF STATES` | Optional. What they declare is checked against the list |
+| `*ITEM SUBHEADINGS` | `#1. Habit/ #3. Leaves./` |
+| `*NEW PARAGRAPHS AT CHARACTERS` | `7 10-12` |
+| `*INCLUDE CHARACTERS`, `*EXCLUDE CHARACTERS`, `*INCLUDE ITEMS`, `*EXCLUDE ITEMS` | `1 4-6` |
 
 `*SHOW`, `*COMMENT`, `*DATA BUFFER SIZE` and `*MAXIMUM NUMBER OF ITEMS` or `STATES` are ignored.
 Each word of a directive's name can be cut to three letters.
@@ -67,9 +73,34 @@ A slip that's still valid DELTA gets no warning. Without its first slash, `1. re
 state, and `1. < 5 mm/ 2. > 5 mm/` is the one state "5 mm", since the rest is a comment. Declare
 `*NUMBERS OF STATES` to catch a missing slash between states.
 
+## Paragraphs and headings
+
+A paragraph begins at each character that `*ITEM SUBHEADINGS` or `*NEW PARAGRAPHS AT CHARACTERS`
+names, and is left out if it has nothing to describe. A heading covers the characters up to the next
+heading's. It's printed once, in front of the first of them that's described, without its comments,
+and gets a period unless it ends in `.`, `:`, `!` or `?`. Of two for a character, the later counts.
+
+    $ echo '*ITEM SUBHEADINGS #1. Form/ #6. Head:/ *EXCLUDE CHARACTERS 3-5 8' |
+        out/delta --taxon Volatus example/specs example/chars example/items -
+    Volatus varius Smith, 1902
+      Form. Body (4–)5–7.5 mm long; yellow to orange to brown.
+
+      Head: Antennae clubbed; 10–11 segments long.
+
+## Choosing characters and taxa
+
+Everything is chosen, unless an INCLUDE of its kind lists something. Repeated directives add up, and
+EXCLUDE wins wherever it stands. The items that are read are numbered from 1, variants included,
+through the files as you name them. It's an error if the directives leave no taxon, and `--taxon`
+narrows those that they do leave. The order of printing never changes.
+
+What isn't chosen is still read and checked. Such a character still rules out others, and such a
+main item still passes its values to its variants. The warning that a coded character is ruled out is
+given only if both it and the taxon are chosen.
+
 ## What's left out
 
-- Every other directive, such as `*CHARACTER NOTES`, `*ITEM SUBHEADINGS` or `*INPUT FILE`. Each is
+- Every other directive, such as `*CHARACTER NOTES`, `*KEY STATES` or `*INPUT FILE`. Each is
   skipped with a warning, though its angle brackets still have to pair up.
 - Typesetting marks, such as `\i{}`, and coded comments, such as `<@probably>`. They're printed as
   ordinary text.
@@ -112,18 +143,34 @@ and the code that passes one step's answer to the next, are only tested.
 - Proved: a taxon keeps every attribute that's read for it. Implicit and inherited values only fill
   its gaps, and are marked as such. The step that prepares a main item for its variants drops each
   lone `-` that's ruled out, and nothing else.
-- Proved: the values that aren't omitted are described, each once and in the characters' order.
-  Their paragraph has all of their states, numbers, units and comments, in order.
-- Proved: each omitted value gets one warning, which has its place and names its character, unless
-  it's implicit, inherited or a lone `-` with no comment. Then it gets none, and nor does a value
-  that's described.
+- Proved: when a taxon is described, so are its chosen values that aren't omitted, each once and in
+  the characters' order. A paragraph has all of its values' states, numbers, units and comments, in
+  order.
+- Proved: each of its chosen values that's omitted gets one warning, which has its place and names
+  its character, unless it's implicit, inherited or a lone `-` with no comment. Then it gets none,
+  and nor does a value that's described or isn't chosen.
 - Only tested: that all of an item's attributes and comments are read, and that a blank comment
-  counts as none; that data in an ignored directive gets a warning, and that every taxon is described
-  or warned of when ignored or skipped directives are among the items; which item a variant inherits
-  from, and that this comes before implicit values; that a `-` for what's ruled out anyway changes no
-  description of a taxon or its variants; that a paragraph has no other states or numbers; the rest
-  of the wording, including features and "or", "and" and "to"; which controller a warning names; and
-  the wrapping and printing of every paragraph and warning.
+  counts as none; that data in an ignored directive gets a warning, and that every taxon is
+  described or warned of when ignored or skipped directives are among the items; which item a
+  variant inherits from, that it's refused if that item is lost, and that inheriting comes before
+  implicit values; that a `-` for what's ruled out anyway changes no description of a taxon or its
+  variants; that a paragraph has no other states or numbers; the rest of the wording, including
+  features and "or", "and" and "to"; which controller a warning names; and the wrapping and printing
+  of every paragraph and warning.
+
+**Paragraphs, headings and choosing**
+- Proved: dividing a taxon's values into paragraphs loses, repeats and reorders none. They're parted
+  just where a heading or a new paragraph was asked for, and no paragraph is empty.
+- Proved: a heading is put in front of exactly one paragraph if a character that it covers is
+  described, and otherwise of none. It covers all of that paragraph's characters.
+- Proved: a number is chosen if it's not excluded, and either it's included or nothing is. The step
+  that describes a taxon gets the omissions that follow from all of its values, and only filters out
+  the values and warnings of characters that aren't chosen.
+- Proved: which names a NAME matches, and that no description is printed if one was found to match
+  nothing. That the directives leave a taxon is checked on every run.
+- Only tested: reading the six directives, and a heading's wording; that a heading is on the first
+  paragraph that it covers; numbering the items, picking the taxa and finding unmatched names; and
+  that an item that isn't chosen is still checked and inherited from.
 
 **Numbers**
 - Proved: a numeric value holds exactly the signs, digits and points that were read, and its
@@ -140,7 +187,7 @@ and the code that passes one step's answer to the next, are only tested.
   time, in three files with generated layouts.
 
 Whole reports are also compared with a simple model, on generated data sets. Those have several
-taxa, variants, implicit values, numbers, text, all three dependency directives, and comments that
-are full of punctuation. Other tests damage the input, and run a million attributes and a comment
-that's nested a million deep. Indexes and arithmetic that the compiler couldn't prove are checked at
-run time. It hasn't been compared with other DELTA programs.
+taxa, variants, implicit values, numbers, text, all three dependency directives, headings,
+paragraphs, choices, and comments that are full of punctuation. Other tests damage the input, and
+run a million attributes and a comment that's nested a million deep. Indexes and arithmetic that the
+compiler couldn't prove are checked at run time. It hasn't been compared with other DELTA programs.
