@@ -1,9 +1,9 @@
 # Notes
 
 ## Open questions about the spec
-- **Should `*CHARACTER NOTES` among the items cost a variant its main item?** Its `#1.` is a `#`
-  without `+`, so it's warned of as a taxon, and a variant that's read next is refused. Notes that
-  come before the items, or in a file of their own, have no such effect.
+- **Should `\u60?` and `\u62?` open and close comments?** They do, since a mark is read as if it
+  were typed. So a `\u62?` in a comment ends it, and what follows is data. They could instead be a
+  way to write "less than" and "more than".
 
 ## Rules that must always hold
 1. Nothing that I write inside a comment is read as data, or warned of as lost data, however deeply
@@ -24,6 +24,8 @@
 10. Paragraphs and headings never lose, repeat or reorder a value.
 11. A heading is printed exactly once for a taxon if a character that it covers is described, and
     otherwise never.
+12. Putting words in italics or bold never changes a description or a warning.
+13. Files with no marks give just the answers that they gave before marks were read.
 
 ## Other rules
 - Characters are described in the list's order, and neighbors with the same subject share a sentence
@@ -75,7 +77,12 @@
   made out. Elsewhere, an ignored one gets a warning for just its first `#`, and a skipped one only
   its own.
 - A variant that's read is an error if its main item, the last `#` without `+` through the files as
-  they're named, was taken in by a directive among the items. That `#` needn't have a name.
+  they're named, was taken in by a directive among the items. That `#` needn't have a name,
+  and may be one of `*CHARACTER NOTES`, since a note's `#` can't be told from a taxon's.
+- Typesetting marks are read before anything else, so one that stands for a digit, a blank or DELTA's
+  punctuation acts as that does. A mark's code may have any number of leading zeros.
+- Lines are counted in the file as it's saved. `\u10?` and `\u13?` part words as a line end does, but
+  add no line, and a CR and an LF with a mark between them are two line ends.
 - A mistake in a phrase or an attribute is reported at the line of the word that's wrong, and one
   about a whole taxon at its `#`. A line ends with LF, CR LF or CR. Data with no characters or no
   taxa has no line to report.
