@@ -50,13 +50,13 @@ pub proof fn only_filler_is_added(before: [u8], words: [u8], after: [u8]) {
 }
 
 // A file's text. Other modules can only get at the words of its comments by calling `unmasked`.
-pub type Masked { original: Str, pub readonly bytes: List<u8> }
+pub type Masked { original: Text, pub readonly bytes: List<u8> }
   claim @bytes.size == @original.size
   claim every at, byte in @bytes { byte == masked_byte(@original, at) }
 
 pub spec fn Masked.whole(self) -> [u8] { @original.bytes }
 
-pub fn Masked.new(original: Str) -> Masked { Masked { original, bytes: mask(original) } }
+pub fn Masked.new(take original: Text) -> Masked { Masked { bytes: mask(original), original } }
 
 pub fn Masked.unmasked(self, start: Size, end: Size) -> Str { @original[start..end] }
 

@@ -322,3 +322,21 @@ test "an item that isn't chosen is still checked, and loses only its warnings of
     == "A: Wings absent.\n1: '3,1' is part of a *COMMENT, so it isn't read\n{spots_warning}"
   expect outcome(list, "#A/ #B/ 1,1 1,2") == "error: character 1 is coded twice for B"
 }
+
+test "capitals, shared sentences and a heading's period go by the words without their styles" {
+  list = `*CHA LIS #1. \i{}leaves\i0{}/ 1. flat/ #2. leaves/ 1. red/ *ITE SUB #1. \b{}Habit:\b0{}/`
+  expect outcome(list, `\i{}# Poa/\i0{} 1,\b{}1 2,1`) == "Poa: Habit: Leaves flat; red."
+}
+
+test "what's only italics or bold is the same mistake as a blank" {
+  (list, coded) = each(
+    ("*CHA LIS #1. a/ 1. b/", "#@/"),
+    ("*CHA LIS #1. @/ 1. b/", "#A/"),
+    ("*CHA LIS #1. a/ 1. @/", "#A/"),
+    ("*CHA LIS #1. a/ 1. b/ *ITE SUB #1. @/", "#A/"),
+    ("*CHA TYP 1,TE *CHA LIS #1. a/", "#A/ 1<@>"),
+  )
+  found = outcome(list.replace("@", `\i{} \i0{}`), coded.replace("@", `\b{}\b0{}`))
+  expect found.starts_with("error: ")
+  expect found == outcome(list.replace("@", " "), coded.replace("@", ""))
+}

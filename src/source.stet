@@ -5,6 +5,7 @@
 import printf
 import ./comments { Masked }
 import ./lines { Lines, line_of }
+import ./marks
 
 pub data Place { file: Text, line: Int }
 
@@ -17,10 +18,12 @@ pub type Source { name: Text, masked: Masked, lines: Lines }
 pub fn Source.new(name: Str, contents: [u8]) -> Source {
   claim if succeeds { result.name == name }
   claim if succeeds {
-    contents == result.masked.whole() or contents == "\u{feff}".bytes + result.masked.whole()
+    contents.utf8() is some(written)
+      and result.masked.whole() == marks.clean(written).trim_prefix("\u{feff}").bytes
   }
 
-  text = decode(name, contents).trim_prefix("\u{feff}")
+  cleaned = marks.clean(decode(name, contents))
+  text = cleaned.trim_prefix("\u{feff}")
   lines = Lines.new(text)
   masked = Masked.new(text) catch unbalanced {
     (at, message) = match unbalanced {
