@@ -340,3 +340,10 @@ test "what's only italics or bold is the same mistake as a blank" {
   expect found.starts_with("error: ")
   expect found == outcome(list.replace("@", " "), coded.replace("@", ""))
 }
+
+test "a warning has the cleaned words, and the file's own line" {
+  list = `*DEP CHA 1,1:2 *CHA LIS #1. \u233?pis/ 1. none/ #2. awns/ 1. long/`
+  expect outcome(list, `# Iso\u235?tes/\u10?1,1` + "\n" + `\u13?2,1` + "\n")
+    == "Isoëtes: Épis none.\n2: Isoëtes: omitted character 2 'awns', which is coded but is ruled "
+      + "out by character 1 'épis'"
+}

@@ -5,36 +5,35 @@
 import printf
 import ./comments { Masked }
 import ./lines { Lines, line_of }
-import ./marks
+import ./marks { Origins }
 
 pub data Place { file: Text, line: Int }
 
 // A mistake in the input. It's an error if it's failed with, and a warning if it's collected.
 pub data Problem { place: Place, message: Text }
 
-pub type Source { name: Text, masked: Masked, lines: Lines }
-  claim @lines.text == @masked.whole()
+// `masked` has the text with its marks cleaned, and `lines` are those of the file as it's saved.
+pub type Source { name: Text, masked: Masked, origins: Origins, lines: Lines }
 
 pub fn Source.new(name: Str, contents: [u8]) -> Source {
-  claim if succeeds { result.name == name }
+  claim if succeeds { result.name == name and result.lines.text == contents }
   claim if succeeds {
-    contents.utf8() is some(written)
-      and result.masked.whole() == marks.clean(written).trim_prefix("\u{feff}").bytes
+    contents.utf8() is some(written) and result.masked.whole() == marks.clean(written).0.bytes
   }
 
-  cleaned = marks.clean(decode(name, contents))
-  text = cleaned.trim_prefix("\u{feff}")
-  lines = Lines.new(text)
+  (text, origins) = marks.clean(decode(name, contents))
+  lines = Lines.new(contents)
   masked = Masked.new(text) catch unbalanced {
     (at, message) = match unbalanced {
       :never_closed(at) => (at, "this comment's '<' is never closed")
       :never_opened(at) => (at, "this '>' doesn't close a comment")
     }
 
-    fail Problem { place: Place { file: name, line: lines.line_at(at) }, message }
+    line = lines.line_at(origins.written_offset(at))
+    fail Problem { place: Place { file: name, line }, message }
   }
 
-  Source { name, masked, lines }
+  Source { name, masked, origins, lines }
 }
 
 fn decode(name: Str, contents: [u8]) -> Str {
@@ -46,7 +45,12 @@ fn decode(name: Str, contents: [u8]) -> Str {
   fail Problem { place, message: "this line isn't UTF-8" }
 }
 
-pub fn Source.span(self) -> Span { Span { source: self, start: 0, end: @masked.bytes.size } }
+// All of the file, apart from a byte-order mark.
+pub fn Source.span(self) -> Span {
+  var all = Span { source: self, start: 0, end: @masked.bytes.size }
+  _ = all.eat("\u{feff}")
+  all
+}
 
 // A part of a file, which never begins or ends inside a comment. The `eat` methods move its start.
 pub type Span { source: read Source, start: Size, end: Size }
@@ -63,9 +67,10 @@ pub fn Span.peek(self, ahead: Size = 0) -> u8? { @masked().get(ahead) }
 pub fn Span.is_at_word_end(self) -> Bool { @peek() is not some(byte) or byte.is_space() }
 
 pub fn Span.place(self) -> Place {
-  claim result.file == @source.name and result.line == line_of(@source.masked.whole(), @start)
+  claim result.file == @source.name
+    and result.line == line_of(@source.lines.text, @source.origins.written_offset(@start))
 
-  Place { file: @source.name, line: @source.lines.line_at(@start) }
+  Place { file: @source.name, line: @source.lines.line_at(@source.origins.written_offset(@start)) }
 }
 
 pub fn Span.problem(self, message: Str) -> Problem { Problem { place: @place(), message } }

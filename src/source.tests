@@ -41,3 +41,17 @@ test "a file whose lines end with only a carriage return has its mistakes at the
   expect problem_in("a\rb\r<c\r") == "3: this comment's '<' is never closed"
   expect problem_in(['a', '\r', 0x8e, '\r']) == "2: this line isn't UTF-8"
 }
+
+test "a mark for a line end parts words, but lines are those of the file as it's saved" {
+  expect prose_of(`a\u10?b\u13?c`, :omitted) == "a b c"
+  expect problem_in(`\u10?\u13?` + "\n" + `\u10?<` + "\n")
+    == "2: this comment's '<' is never closed"
+  expect problem_in("a\r" + `\i{}` + "\n" + `\u62?`) == "3: this '>' doesn't close a comment"
+  expect problem_in(concat([`\u10?`, [0xe9]])) == "1: this line isn't UTF-8"
+}
+
+test "a mark is read as if it were typed, even for a bracket, an escape or a byte-order mark" {
+  expect prose_of(`a \u60?b> <c\u62?`, :in_parentheses) == "a (b) (c)"
+  expect prose_of(`\u27?[2J`, :omitted) == "\u{fffd}[2J"
+  expect prose_of(each(`\u65279?`, `\i{}` + "\u{feff}") + "a", :omitted) == "a"
+}
