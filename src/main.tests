@@ -379,3 +379,115 @@ test "a variant of a lost main item prints no description" with scenarios {
     }
   })
 }
+
+const marked_chars = `
+  *CHARACTER TYPES 2,RN 5,TE
+  *DEPENDENT CHARACTERS 3,2:4
+  *CHARACTER LIST
+  #1. \i{}leaves\i0{} <shape>/ 1. linear/ 2. \u177? ovate/
+  #2. leaves <cells>/ \u181?m thick/
+  #3. \u233?pillets/ 1. awned/ 2. awnless/
+  #4. awns/ 1. apical/ 2. as in \i{}Avena\i0{}/
+  #5. <references>/
+  `
+
+const marked_items = [
+  `*ITEM DESCRIPTIONS`,
+  `# \i{}Poa annua\i0{} <L.>/ 1,1/2<\b{}rarely\b0{}> 2,80-120.50 3,1 4,2 `
+    + `5<Bj\u246?rkman 1960, \i{}Symb. Bot.\i0{}>`,
+  `# \i{}Iso\u235?tes\i0{} <L.>/ 1,1 3,2 4,1`,
+].join("\n")
+
+// `input` has the lines of standard input.
+fn run_marked(command: Str, input: [Str] = []) -> CommandResult {
+  var found = CommandResult {}
+  files: [(Str, [u8])] = [("chars", marked_chars), ("items", marked_items)]
+  scenarios.run(main, autostart: false, files: files, () => {
+    found = run_command(command, input: input.join("\n"))
+  })
+
+  found
+}
+
+test "--taxon and the description go by the cleaned words" with scenarios {
+  stdout = "Poa annua L.\n  Leaves linear or ± ovate (rarely); 80–120.50 µm thick. Épillets awned. "
+    + "Awns as in Avena. References: Björkman 1960, Symb. Bot.\n"
+  expect run_marked("--width 0 --taxon Poa chars items") == CommandResult { stdout }
+}
+
+test "headings and warnings go by the cleaned words" with scenarios {
+  flora = [`*ITEM SUBHEADINGS`, `#1. \b{}Foliage.\b0{}/`, `#3. \b{}Flowers\b0{}/`]
+  expect run_marked("--taxon Isoëtes chars items -", flora) == CommandResult {
+    stdout: "Isoëtes L.\n  Foliage. Leaves linear.\n\n  Flowers. Épillets awnless.\n",
+    stderr: "items:3: warning: Isoëtes L.: omitted character 4 'awns', which is coded but is "
+      + "ruled out by character 3 'épillets'\n",
+  }
+}
+
+test "wrapping goes by the cleaned words" with scenarios {
+  stdout = """
+    Poa annua L.
+      Leaves linear or ± ovate
+      (rarely); 80–120.50 µm
+      thick. Épillets awned. Awns
+      as in Avena. References:
+      Björkman 1960, Symb. Bot.
+
+    """
+  expect run_marked("--width 30 --taxon 'Poa annua L.' chars items") == CommandResult { stdout }
+}
+
+test "what isn't a mark, or is left by cleaning, is printed with no warning" with scenarios {
+  others = `a\par{}b \I{}c \i d \u246 e \u-3913? f \u55296? g \u1114112? h \u? i`
+  input: List<Str> = [
+    `*CHARACTER TYPES 1,TE`,
+    `*CHARACTER LIST`,
+    `#1. <notes>/`,
+    `*ITEM DESCRIPTIONS`,
+    "# A/ 1<{others}>",
+    `# B/ 1<\u92?i{} j \\i{}i{} k \u0246? \u215?\b0{} l>`,
+  ]
+  stdout = "A\n  Notes: {others}.\n\nB\n  Notes: " + `\i{} j \i{} k ö × l.` + "\n"
+  expect run_marked("--width 0 -", input) == CommandResult { stdout }
+}
+
+test "marks may stand among the punctuation and the values" with scenarios {
+  input = [
+    `*CHARACTER LIST`,
+    `\b{}#1. petals/\b0{} 1. \i{}white/\i0{} 2. pink/ 3. red/`,
+    `*ITEM DESCRIPTIONS`,
+    `\i{}# Rosa \u215?alba/\i0{} \b{}1,1-3\b0{}`,
+    `# \i{}Rosa gallica/ 1,\b{}3`,
+  ]
+  stdout = "Rosa ×alba\n  Petals white to pink to red.\n\nRosa gallica\n  Petals red.\n"
+  expect run_marked("-", input) == CommandResult { stdout }
+}
+
+test "a text that cleaning leaves blank is an error at its line" with scenarios {
+  input = [`*ITEM DESCRIPTIONS`, `# \i{}Poa\i0{}/ 1,1`, `# Briza/ 1,2 5<\i{} \i0{}>`]
+  expect run_marked("chars -", input)
+    == CommandResult { exit_code: 1, stderr: "-:3: error: expected a value for character 5\n" }
+}
+
+test "the NAME of --taxon is taken as typed" with scenarios {
+  expect run_marked(`--taxon '\i{}Poa' chars items`) == CommandResult {
+    exit_code: 2,
+    stderr: `delta: error: no chosen taxon matches '\i{}Poa'` + "\n",
+  }
+}
+
+test "notes cost a variant its main item among the items, but not before them" with scenarios {
+  main_item = "*ITEM DESCRIPTIONS\n# Poa/ 1,1"
+  notes = "*CHARACTER NOTES\n#1. Use mature leaves./"
+  variant = "*ITEM DESCRIPTIONS\n#+ Poa (alpine)/ 1,2"
+  expect run_marked("chars -", [main_item, notes, variant]) == CommandResult {
+    exit_code: 1,
+    stderr: "-:6: error: the variant Poa (alpine) has no main item, since the one at -:4 is part "
+      + "of a directive that isn't read\n",
+  }
+
+  expect run_marked("chars -", [notes, main_item, variant]) == CommandResult {
+    stdout: "Poa\n  Leaves linear.\n\nPoa (alpine)\n  Leaves ± ovate.\n",
+    stderr: "-:1: warning: *CHARACTER NOTES isn't supported, so it's skipped\n",
+  }
+}
