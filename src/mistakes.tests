@@ -92,6 +92,8 @@ table Gap    | text: Str {
   windows    | "\r\n"
   old_mac    | "\r"
   blank_line | " \n\n\t"
+  coded_ends | `\u13?\u10?\u10?`
+  styled     | `\i{}` + "\r" + `\b0{}` + "\n" + `\i0{}`
 }
 
 data Layout { gaps: [Gap; 7], first_file: u8, has_byte_order_mark: Bool }

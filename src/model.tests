@@ -2,6 +2,7 @@
 // data sets.
 import ./report { Description, File, Report }
 import ./source { Place }
+import ./typesetting { Editor }
 
 type Pick = Int where 0 <= it <= 3   // One of a character's states, or of the numerals below.
 type Index = Int where 0 <= it <= 4  // There are five characters.
@@ -209,6 +210,7 @@ data DataSet {
   drawn_rules: List<Dependency>,
   first_item: Item,
   other_items: List<Item>,
+  editor: Editor? = none,  // It saves all the files with marks, which the model reads as if typed.
 }
 
 // Each leads further down from the top, so that they can't go in a circle.
@@ -336,12 +338,16 @@ fn DataSet.describe(self, items: Str, flora: Str = "", wanted: [Text] = []) -> R
   var list = "*CHARACTER LIST"
   for index, character in @characters { list.add(character.code(index + 1)) }
   files = [
-    File { name: "flora", contents: flora.bytes },
-    File { name: "specs", contents: @specifications().into_bytes() },
-    File { name: "items", contents: items.bytes },
-    File { name: "chars", contents: list.bytes },
+    @file("flora", flora),
+    @file("specs", @specifications()),
+    @file("items", items),
+    @file("chars", list),
   ]
   report.describe(files, wanted)
+}
+
+fn DataSet.file(self, name: Str, text: Str) -> File {
+  File { name, contents: (@editor?.save(text) else text).into_bytes() }
 }
 
 fn expect_as_modeled(set: DataSet) {

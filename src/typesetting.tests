@@ -1,0 +1,64 @@
+// Writes a text as an editor might save it, and expects its marks to change no answer.
+import ./damage { every_part }
+import ./report { File }
+
+// How one character is saved.
+table Setting | style: Str | is_coded: Bool {
+  plain       | ""         | false
+  italic      | `\i{}`     | false
+  upright     | `\i0{}`    | false
+  bold        | `\b{}`     | false
+  light       | `\b0{}`    | false
+  coded       | ""         | true
+  bold_coded  | `\b{}`     | true
+}
+
+// The settings repeat through the text.
+pub data Editor { settings: [Setting; 11] }
+
+// A line feed is never coded, so each word stays on its line.
+pub fn Editor.save(self, text: Str) -> Text {
+  var saved = ""
+  for at, char in text.char_list() {
+    setting = @settings[at % @settings.size]
+    saved.add(setting.style)
+    saved.add(if setting.is_coded and char != '\n' { "\\u{Int(char)}?" } else { "{char}" })
+  }
+
+  saved
+}
+
+// Returns the whole report, or else the error.
+fn outcome(text: Str) -> Text {
+  "{report.describe([File { name: "f", contents: text.bytes }])}" catch e { "{e}" }
+}
+
+expect outcome("\n>").contains("line: 2") and outcome("\n>").contains("close a comment")
+
+// It has each kind of warning, and backslashes that aren't marks.
+const warned_of = every_part.replace("*INC ITE 1-2", "")
+  + ` *ITE DES # \par{}C\/ 1,1 2,1 *KEY STA 1,1 # D/ *SHOW 2 #`
+
+test "italics or bold at any place change no description or warning" {
+  style = each(`\i{}`, `\i0{}`, `\b{}`, `\b0{}`)
+  expected = outcome(warned_of)
+  for warning in ["isn't supported", "the taxon D is", "'2' is part of", "omitted character 2"] {
+    expect expected.contains(warning)
+  }
+
+  for at in 0..=warned_of.size {
+    if not warned_of.is_boundary(at) { continue }
+    expect outcome(warned_of[..at] + style + warned_of[at..]) == expected
+  }
+}
+
+test "marks change no answer or error, even for damaged data" (
+  editor: Editor,
+  start: u16,
+  size: u8,
+) {
+  chars = warned_of.char_list()
+  cut = Int(start) % chars.size
+  text = Text.from_chars(chars[..cut] + chars[min(cut + size % 8, chars.size)..])
+  expect outcome(editor.save(text)) == outcome(text)
+}
