@@ -59,3 +59,22 @@ awk 'BEGIN {
 "$PROGRAM" lost > out 2> err
 test "$(grep -c 'is part of a \*PRINT WIDTH' err)" = 200000
 grep -q '^lost:200000: warning: the taxon Lost 100000 is' err
+
+# The 5,000 taxa again, with four million marks. The warnings keep their lines too.
+sed 's|,1-3<a/b>|,\\b{}1-3\\b0{}<\\u97?/b>\\u10?|g' many > marked
+test "$(grep -c 'u97' marked)" = 5000
+"$PROGRAM" --width 0 marked > out 2> err
+cmp whole out
+test "$(grep -c '^marked:7002: warning: Taxon 5000: omitted' err)" = 199
+
+# A million backslashes that begin no mark, and a code with a million leading zeros.
+awk 'BEGIN {
+  printf "*CHARACTER TYPES 1,TE *CHARACTER LIST #1. notes/ *ITEM DESCRIPTIONS # Long/ 1<"
+  for (i = 0; i < 1000000; i++) printf "\\u1"
+  printf " \\u"
+  for (i = 0; i < 1000000; i++) printf "0"
+  print "246?>"
+}' > long
+"$PROGRAM" --width 0 long > out
+test "$(tr -cd '\\' < out | wc -c)" -eq 1000000
+grep -q 'u1 ö\.$' out
