@@ -1,4 +1,87 @@
 // Reads the typesetting marks that an editor leaves, as if what they stand for had been typed.
+part proofs/marks
+
+pub spec fn is_style(word: [u8]) -> Bool {
+  word == `\i{}`.bytes or word == `\i0{}`.bytes or word == `\b{}`.bytes or word == `\b0{}`.bytes
+}
+
+// The code in the `\u246?` that begins the text, if a character can have it.
+spec fn leading_code(text: [u8]) -> Int? {
+  end = text.find_or_end('?')
+  if not (text.starts_with(`\u`) and 2 <= end < text.size) { return none }
+  code = try text[2..end].parse_digits(10)
+  if 55296 <= code <= 57343 or code > 1114111 { none } else { code }
+}
+
+// The size of the mark that begins the text, or 0 if none does.
+spec fn mark_size(text: [u8]) -> Int {
+  claim 0 <= result <= text.size
+
+  if text.size >= 4 and is_style(text[..4]) { return 4 }
+  if text.size >= 5 and is_style(text[..5]) { return 5 }
+  if leading_code(text) is none { 0 } else { text.find_or_end('?') + 1 }
+}
+
+// What the mark that begins the text stands for.
+spec fn meaning(text: [u8]) -> [u8] {
+  if leading_code(text) is some(code) { utf8_of(code) } else { [] }
+}
+
+pub spec fn cleaned(text: [u8]) -> [u8] {
+  decreases text.size
+
+  if text.is_empty() { return [] }
+  size = mark_size(text)
+  if size == 0 { [text[0]] + cleaned(text[1..]) } else { meaning(text) + cleaned(text[size..]) }
+}
+
+// Where the cleaned text's byte at this offset was written, or else the mark that stands for it.
+pub spec fn origin(text: [u8], at: Int) -> Int {
+  decreases text.size
+  claim if at <= cleaned(text).size { at <= result <= text.size }
+
+  if text.is_empty() { return at }
+  size = mark_size(text)
+  if size == 0 {
+    return if at < 1 { at } else { 1 + origin(text[1..], at - 1) }
+  }
+
+  if at < meaning(text).size { at } else { size + origin(text[size..], at - meaning(text).size) }
+}
+
+pub proof fn unmarked_text_is_unchanged(text: [u8], at: Int) {
+  require every start in 0..text.size { mark_size(text[start..]) == 0 }
+
+  claim cleaned(text) == text and origin(text, at) == at
+
+  if text.size > 0 {
+    prove mark_size(text[0..]) == 0
+    prove every start in 0..text.size - 1 { mark_size(text[1..][start..]) == 0 } by {
+      prove text[1..][start..] == text[start + 1..]
+    }
+
+    unmarked_text_is_unchanged(text[1..], at - 1)
+  }
+}
+
+// Whether this offset is between two bytes of one mark.
+pub spec fn splits_mark(text: [u8], at: Int) -> Bool {
+  any start in 0..text.size { start < at < start + mark_size(text[start..]) }
+}
+
+// Italics or bold can be turned on or off anywhere, except in the middle of another mark.
+pub proof fn styles_change_nothing(before: [u8], style: [u8], after: [u8]) {
+  require is_style(style), not splits_mark(before + after, before.size)
+
+  claim cleaned(before + style + after) == cleaned(before + after)
+
+  cleaned_apart(before, after)
+  cleaned_apart(before, style + after)
+  prove before + style + after == before + (style + after)
+  prove (style + after)[..style.size] == style and (style + after)[style.size..] == after
+  prove mark_size(style + after) == style.size and leading_code(style + after) is none
+  prove cleaned(style + after) == cleaned(after)
+}
 
 // They turn italics and bold on and off, and stand for nothing.
 const styles = [`\i{}`, `\i0{}`, `\b{}`, `\b0{}`]
@@ -8,6 +91,10 @@ const digits = ascii_set("0123456789")
 data Mark { size: Size, stands_for: Char? }
 
 fn leading_mark(text: [u8]) -> Mark? {
+  claim (result is none) == (mark_size(text) == 0)
+  claim if result is some(mark) { mark.size == mark_size(text) }
+  claim if result is some(mark) { mark.stands_for.map(char => Int(char)) == leading_code(text) }
+
   for style in styles {
     if text.starts_with(style) { return Mark { size: style.size, stands_for: none } }
   }
@@ -24,27 +111,44 @@ data MarkEnd { cleaned: Size, written: Size }
 
 // Leads from a cleaned text back to the written one, whose lines may differ: `\u10?` stands for a
 // line feed, but isn't the end of a line in the file.
-pub type Origins { ends: List<MarkEnd> }
+pub type Origins { pub readonly written: ProofOnly<List<u8>>, ends: List<MarkEnd> }
+  claim are_in_order(@ends)
+  claim every at in 0..=cleaned(@written).size { shifted(@ends, at) == origin(@written, at) }
 
 pub fn Origins.written_offset(self, at: Size) -> Size {
-  last = @ends.get(@ends.partition_point(end => end.cleaned <= at) - 1) else return at
+  claim if at <= cleaned(@written).size { result == origin(@written, at) }
+
+  count = @ends.partition_point(end => end.cleaned <= at)
+  proof later_ends_shift_nothing(@ends, count, at)
+  last = @ends.get(count - 1) else return at
   last.written + (at - last.cleaned)
 }
 
 // What this leaves isn't looked at again, even if it spells a mark.
 pub fn clean(written: Str) -> (Text, Origins) {
+  claim result.0.bytes == cleaned(written) and result.1.written == written.bytes
+
   var text = "", ends = List<MarkEnd>(), at = 0
   while at < written.size {
+    invariant 0 <= at <= written.size
+    invariant text.bytes + cleaned(written.bytes[at..]) == cleaned(written)
+    invariant are_in_order(ends) and every end in ends { end.cleaned <= text.size }
+    invariant leads_back(written, at, text.size, ends)
+
     if leading_mark(written.bytes[at..]) is some(mark) {
+      spec size = text.size
       if mark.stands_for is some(char) { text.push_char(char) }
-      at += mark.size
-      ends.push(MarkEnd { cleaned: text.size, written: at })
+      end = MarkEnd { cleaned: text.size, written: at + mark.size }
+      proof past_mark(written, at, size, ends, end)
+      ends.push(end)
+      at = end.written
     } else {
       end = at + 1 + written.bytes[at + 1..].find_or_end('\\')
+      proof past_plain_bytes(written, at, text.size, ends, end)
       text.add(written[at..end])
       at = end
     }
   }
 
-  (text, Origins { ends })
+  (text, Origins { written: proof_only(written.bytes), ends })
 }

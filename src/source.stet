@@ -14,12 +14,11 @@ pub data Problem { place: Place, message: Text }
 
 // `masked` has the text with its marks cleaned, and `lines` are those of the file as it's saved.
 pub type Source { name: Text, masked: Masked, origins: Origins, lines: Lines }
+  claim @origins.written == @lines.text and @masked.whole() == marks.cleaned(@lines.text)
 
 pub fn Source.new(name: Str, contents: [u8]) -> Source {
   claim if succeeds { result.name == name and result.lines.text == contents }
-  claim if succeeds {
-    contents.utf8() is some(written) and result.masked.whole() == marks.clean(written).0.bytes
-  }
+  claim if succeeds { result.masked.whole() == marks.cleaned(contents) }
 
   (text, origins) = marks.clean(decode(name, contents))
   lines = Lines.new(contents)
@@ -68,7 +67,7 @@ pub fn Span.is_at_word_end(self) -> Bool { @peek() is not some(byte) or byte.is_
 
 pub fn Span.place(self) -> Place {
   claim result.file == @source.name
-    and result.line == line_of(@source.lines.text, @source.origins.written_offset(@start))
+    and result.line == line_of(@source.lines.text, marks.origin(@source.lines.text, @start))
 
   Place { file: @source.name, line: @source.lines.line_at(@source.origins.written_offset(@start)) }
 }
