@@ -54,14 +54,7 @@ pub proof fn unmarked_text_is_unchanged(text: [u8], at: Int) {
 
   claim cleaned(text) == text and origin(text, at) == at
 
-  if text.size > 0 {
-    prove mark_size(text[0..]) == 0
-    prove every start in 0..text.size - 1 { mark_size(text[1..][start..]) == 0 } by {
-      prove text[1..][start..] == text[start + 1..]
-    }
-
-    unmarked_text_is_unchanged(text[1..], at - 1)
-  }
+  if text.size > 0 { unmarked_text_is_unchanged(text[1..], at - 1) }
 }
 
 // Whether this offset is between two bytes of one mark.
@@ -75,12 +68,11 @@ pub proof fn styles_change_nothing(before: [u8], style: [u8], after: [u8]) {
 
   claim cleaned(before + style + after) == cleaned(before + after)
 
+  // With the style or without it, no mark reaches past `before`, so it's cleaned by itself.
   cleaned_apart(before, after)
   cleaned_apart(before, style + after)
-  prove before + style + after == before + (style + after)
   prove (style + after)[..style.size] == style and (style + after)[style.size..] == after
   prove mark_size(style + after) == style.size and leading_code(style + after) is none
-  prove cleaned(style + after) == cleaned(after)
 }
 
 // They turn italics and bold on and off, and stand for nothing.
@@ -118,9 +110,7 @@ pub type Origins { pub readonly written: ProofOnly<List<u8>>, ends: List<MarkEnd
 pub fn Origins.written_offset(self, at: Size) -> Size {
   claim if at <= cleaned(@written).size { result == origin(@written, at) }
 
-  count = @ends.partition_point(end => end.cleaned <= at)
-  proof later_ends_shift_nothing(@ends, count, at)
-  last = @ends.get(count - 1) else return at
+  last = @ends.get(@ends.partition_point(end => end.cleaned <= at) - 1) else return at
   last.written + (at - last.cleaned)
 }
 
@@ -130,9 +120,10 @@ pub fn clean(written: Str) -> (Text, Origins) {
 
   var text = "", ends = List<MarkEnd>(), at = 0
   while at < written.size {
-    invariant 0 <= at <= written.size
     invariant text.bytes + cleaned(written.bytes[at..]) == cleaned(written)
     invariant are_in_order(ends) and every end in ends { end.cleaned <= text.size }
+
+    // The ends so far give the origin of each byte that's been added.
     invariant leads_back(written, at, text.size, ends)
 
     if leading_mark(written.bytes[at..]) is some(mark) {

@@ -16,14 +16,6 @@ spec fn shifted(ends: [MarkEnd], at: Int) -> Int {
   }
 }
 
-proof fn later_ends_shift_nothing(ends: [MarkEnd], count: Int, at: Int) {
-  require 0 <= count <= ends.size, every index in count..ends.size { at < ends[index].cleaned }
-
-  claim shifted(ends, at) == shifted(ends[..count], at)
-
-  if count < ends.size { later_ends_shift_nothing(ends[..ends.size - 1], count, at) }
-}
-
 // The first `at` bytes of the text have been cleaned, and left `size`.
 spec fn leads_back(text: [u8], at: Int, size: Int, ends: [MarkEnd]) -> Bool {
   0 <= at <= text.size
@@ -42,8 +34,6 @@ proof fn past_mark(text: [u8], at: Size, size: Size, ends: [MarkEnd], end: MarkE
 
   claim cleaned(text[at..]) == meaning(text[at..]) + cleaned(text[end.written..])
   claim leads_back(text, end.written, end.cleaned, ends + [end])
-
-  prove text[at..][mark_size(text[at..])..] == text[end.written..]
 }
 
 proof fn past_plain_bytes(text: [u8], at: Int, size: Int, ends: [MarkEnd], end: Int) {
@@ -56,20 +46,9 @@ proof fn past_plain_bytes(text: [u8], at: Int, size: Int, ends: [MarkEnd], end: 
   claim leads_back(text, end, size + end - at, ends)
 
   if at < end {
-    prove text[at..][1..] == text[at + 1..]
     prove leads_back(text, at + 1, size + 1, ends)
     past_plain_bytes(text, at + 1, size + 1, ends, end)
   }
-}
-
-// A mark has no backslash but its first byte.
-proof fn has_one_backslash(text: [u8], at: Int) {
-  require 0 < at < mark_size(text)
-
-  claim text[at] != '\\'
-
-  end = text.find_or_end('?')
-  if leading_code(text) is not none and 2 <= at < end { prove text[2..end][at - 2] == text[at] }
 }
 
 proof fn same_leading_mark(before: [u8], after: [u8]) {
@@ -77,14 +56,6 @@ proof fn same_leading_mark(before: [u8], after: [u8]) {
 
   claim mark_size(before + after) == mark_size(before)
   claim leading_code(before + after) == leading_code(before)
-
-  whole = before + after
-  end = before.find_or_end('?')
-  if end < before.size {
-    prove whole[end] == '?'
-    prove whole.find_or_end('?') == end
-    prove if end >= 2 { whole[2..end] == before[2..end] }
-  }
 }
 
 proof fn cleaned_apart(before: [u8], after: [u8]) {
@@ -95,12 +66,9 @@ proof fn cleaned_apart(before: [u8], after: [u8]) {
 
   if before.size > 0 {
     whole = before + after
-    prove whole[0..] == whole
-    if before.size < mark_size(whole) { has_one_backslash(whole, before.size) }
     same_leading_mark(before, after)
     size = max(mark_size(before), 1)
     rest = before[size..] + after
-    prove whole[size..] == rest
     prove every start in 0..rest.size { rest[start..] == whole[start + size..] }
     cleaned_apart(before[size..], after)
   }
