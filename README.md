@@ -51,7 +51,8 @@ angle brackets.
 A directive is among the items if `*ITEM DESCRIPTIONS` comes before it in its file, with no
 `*CHARACTER LIST` between them. There, a skipped directive gets those warnings too, and each taxon
 that either kind takes in is named in a warning at its own line. If it's a main item, a variant of it
-that is read is an error.
+that is read is an error. A note's `#` can't be told from a taxon's, so put `*CHARACTER NOTES` before
+the items, or in a file of their own.
 
 | Attribute | Description |
 |-|-|
@@ -72,6 +73,22 @@ its main item.
 A slip that's still valid DELTA gets no warning. Without its first slash, `1. red 2. blue/` is one
 state, and `1. < 5 mm/ 2. > 5 mm/` is the one state "5 mm", since the rest is a comment. Declare
 `*NUMBERS OF STATES` to catch a missing slash between states.
+
+## Typesetting marks
+
+| Mark | Stands for |
+|-|-|
+| `\i{}`, `\i0{}` | Nothing. They turn italics on and off, and needn't pair up |
+| `\b{}`, `\b0{}` | Nothing. They do the same for bold |
+| `\u`, decimal digits and `?` | The Unicode character with that code. `\u246?` is ö, and `\u177?` is ± |
+
+A mark is read wherever it stands, as if you'd typed what it stands for. So descriptions, messages and
+`--taxon` go by the cleaned words, and `\u60?` and `\u62?` are a comment's brackets. The lines in
+messages are still those of your file, even after a `\u10?`. The NAME of `--taxon` is taken as typed.
+
+Anything else with a backslash stays as written, with no warning. That includes `\par{}`, `\I{}`, `\i`,
+`\u246`, `\u-3913?` and a code that no character has (55296 to 57343, or above 1114111). What cleaning
+leaves isn't cleaned again, so `\u92?i{}` prints `\i{}`.
 
 ## Paragraphs and headings
 
@@ -102,8 +119,8 @@ given only if both it and the taxon are chosen.
 
 - Every other directive, such as `*CHARACTER NOTES`, `*KEY STATES` or `*INPUT FILE`. Each is
   skipped with a warning, though its angle brackets still have to pair up.
-- Typesetting marks, such as `\i{}`, and coded comments, such as `<@probably>`. They're printed as
-  ordinary text.
+- Other typesetting marks, such as `\par{}`, and coded comments, such as `<@probably>`. They're
+  printed as ordinary text.
 - `<` and `>` as signs for less and more. They always mark a comment.
 - Numbers with exponents, and comments in the middle of a numeric range.
 - Checks that are particular to a type of states: `&` is accepted for exclusive characters too.
@@ -114,11 +131,19 @@ given only if both it and the taxon are chosen.
 The proofs cover every input, for calls that return. Each is about one step. The parsers as a whole,
 and the code that passes one step's answer to the next, are only tested.
 
+**Typesetting marks**
+- Proved: the text that's parsed is the file with just the marks above replaced, in one pass. A file
+  with no marks is left as it is. A mark for italics or bold makes no difference to that text,
+  unless it's put in the middle of another mark.
+- Only tested: that whole descriptions, warnings and errors are then the same as for typed text.
+  Each style is put at every position of a data set, and generated ones are saved with marks.
+
 **Comments**
-- Proved: exactly the bytes inside a file's comments are hidden before it's parsed, at any depth,
-  and that step fails if and only if the brackets don't pair up. Writing more into a comment only
-  adds hidden bytes. The compiler checks that just two functions can see them: one turns text into
-  prose, and the other quotes a word in an error.
+- Proved: once a file's marks are cleaned, exactly the bytes inside its comments are hidden before
+  it's parsed, at any depth, and that step fails if and only if the brackets don't pair up. Writing
+  more into a comment only adds hidden bytes, if its brackets pair up, counting those that are marks.
+  The compiler checks that just two functions can see them: one turns text into prose, and the other
+  quotes a word in an error.
 - Only tested: that those two functions' words are just printed. A generated comment is put at every
   position of a data set, and has to give the same result as a plain one, apart from its own words.
   At some positions both are refused.
@@ -179,15 +204,16 @@ and the code that passes one step's answer to the next, are only tested.
   low to high.
 
 **Mistakes**
-- Proved: the file and line that are given for a parser's position are right. No description is
-  printed until all the data has been accepted, and refused data ends with a message and exit code
-  1.
+- Proved: the file and line that are given for a parser's position are right, in the file as it's
+  saved with its marks. No description is printed until all the data has been accepted, and refused
+  data ends with a message and exit code 1.
 - Only tested: that each mistake is noticed, that the position is the mistake's own, the message's
   text, and the lines of unpaired brackets and bad UTF-8. Over 40 mistakes are planted, one at a
   time, in three files with generated layouts.
 
 Whole reports are also compared with a simple model, on generated data sets. Those have several
 taxa, variants, implicit values, numbers, text, all three dependency directives, headings,
-paragraphs, choices, and comments that are full of punctuation. Other tests damage the input, and
-run a million attributes and a comment that's nested a million deep. Indexes and arithmetic that the
-compiler couldn't prove are checked at run time. It hasn't been compared with other DELTA programs.
+paragraphs, choices, marks, and comments that are full of punctuation. Other tests damage the input,
+and run a million attributes, four million marks and a comment that's nested a million deep. Indexes
+and arithmetic that the compiler couldn't prove are checked at run time. It hasn't been compared with
+other DELTA programs.
