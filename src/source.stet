@@ -46,6 +46,8 @@ fn decode(name: Str, contents: [u8]) -> Str {
 
 // All of the file, apart from a byte-order mark.
 pub fn Source.span(self) -> Span {
+  claim @masked.bytes == result.unread() or @masked.bytes == "\u{feff}".bytes + result.unread()
+
   var all = Span { source: self, start: 0, end: @masked.bytes.size }
   _ = all.eat("\u{feff}")
   all
