@@ -1,5 +1,6 @@
 // Puts a comment at each place in a data set, and expects its words to change nothing else.
 import ./damage { every_part }
+import ./marks
 import ./mistakes { line_end_count }
 import ./report { File }
 import ./source { Problem }
@@ -25,10 +26,10 @@ fn without_marked(line: Str) -> Text {
   line.split('[').map(part => "{part.cut(']').1 else part}").join("[")
 }
 
-// Adds the angle brackets that it takes for all of them to pair up.
+// Adds the angle brackets that it takes for all of them to pair up, counting those that are marks.
 fn paired_up(words: Str) -> Text {
   var open = 0, unopened = 0
-  for byte in words.bytes {
+  for byte in marks.clean(words).0.bytes {
     if byte == '<' {
       open += 1
     } else if byte == '>' {
@@ -52,6 +53,10 @@ fn expect_ignored(words: Str) {
 
 test "a whole data set inside a comment is ignored, wherever the comment is" {
   expect_ignored(every_part)
+}
+
+test "marks inside a comment are ignored, even those for punctuation and line ends" {
+  expect_ignored(`\i{}\u10?\u35? B\u47? 1\u44?2 \u60?\u13?\u42?SHOW\u62? \u62?\b0{}`)
 }
 
 test "any words inside a comment are ignored, wherever it is" (start: u16, size: u8, other: Text) {
