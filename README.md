@@ -128,92 +128,94 @@ given only if both it and the taxon are chosen.
 
 ## What's proved, and what's tested
 
-The proofs cover every input, for calls that return. Each is about one step. The parsers as a whole,
-and the code that passes one step's answer to the next, are only tested.
+Each proof is about one step of the program, and holds for any input that the step finishes with.
+These are only tested, for every rule below: that your files are understood correctly as a whole,
+that good data is accepted, that each step's answer reaches the next, and that nothing crashes or
+hangs.
 
 **Typesetting marks**
 - Proved: the text that's parsed is the file with just the marks above replaced, in one pass. A file
   with no marks is left as it is. A mark for italics or bold makes no difference to that text,
   unless it's put in the middle of another mark.
-- Only tested: that whole descriptions, warnings and errors are then the same as for typed text.
-  Each style is put at every position of a data set, and generated ones are saved with marks.
+- Only tested: that descriptions, warnings and errors are then the same as for typed text. Their
+  line numbers can differ, if a mark stands for a line end or comes between a CR and an LF.
 
 **Comments**
-- Proved: once a file's marks are cleaned, exactly the bytes inside its comments are hidden before
-  it's parsed, at any depth, and that step fails if and only if the brackets don't pair up. Writing
-  more into a comment only adds hidden bytes, if its brackets pair up, counting those that are marks.
-  The compiler checks that just two functions can see them: one turns text into prose, and the other
-  quotes a word in an error.
-- Only tested: that those two functions' words are just printed. A generated comment is put at every
-  position of a data set, and has to give the same result as a plain one, apart from its own words.
-  At some positions both are refused.
+- Proved: all that's inside a comment, at any depth, is hidden before the file is parsed, and nothing
+  else is. That step refuses a file if and only if its angle brackets don't pair up. Whatever you add
+  to a comment is hidden too, if its own brackets pair up. Brackets that are written as marks count.
+  So do a `<` and a later `>` that you meant as signs, and all the data between them is hidden.
+- Proved: a comment's words are taken out again in just two places, to word text for printing and to
+  quote it in an error.
+- Only tested: that those words are then just printed, and change nothing else. Generated comments
+  are tried at every position of a data set.
 
 **Ranges**
 - Proved: a range of states stands for both its ends and each state between them, once and in order,
-  and for no others. No attribute can exist with a gap in a range. A range in a directive has every
-  number from one end to the other.
+  and for no others. A range in a directive has every number from one end to the other.
 - Only tested: reading the digits and the `-`, `&` and `/` between them.
 
 **Omission**
-- Proved: once the dependency settings are read, there's a rule for just the pairs of characters
-  that they link. It covers all of the controller's states, and rules out just what the settings do
-  together, with the complement for `*APPLICABLE CHARACTERS`. Rules in a circle are refused.
-- Proved: a character is omitted if and only if one of its controllers is omitted too, or has no
-  possible state that allows it. No smaller set of omissions would heed the rules. Coding `-` for a
-  character that's ruled out anyway has no effect on which of that taxon's characters are omitted.
-- Only tested: reading the settings, including which directive each came from, and that rules with
-  no circle are accepted. That's tried on every way to link four characters to each other.
+- Proved: once your dependency rules are read, a state rules out just what they say together. For
+  `*APPLICABLE CHARACTERS`, it's the states that aren't listed that do so. Rules in a circle are
+  refused.
+- Proved: a character is omitted if and only if a character that controls it is omitted too, or has
+  no possible state that allows it. Coding `-` for a character that's ruled out anyway has no effect
+  on which of that taxon's characters are omitted.
+- Only tested: reading the rules, including which directive each came from, and that rules with no
+  circle are accepted. That's tried on every way to link four characters to each other.
 
 **What's described, and what's warned of**
 - Proved: a taxon keeps every attribute that's read for it. Implicit and inherited values only fill
-  its gaps, and are marked as such. The step that prepares a main item for its variants drops each
-  lone `-` that's ruled out, and nothing else.
-- Proved: when a taxon is described, so are its chosen values that aren't omitted, each once and in
-  the characters' order. A paragraph has all of its values' states, numbers, units and comments, in
-  order.
-- Proved: each of its chosen values that's omitted gets one warning, which has its place and names
-  its character, unless it's implicit, inherited or a lone `-` with no comment. Then it gets none,
-  and nor does a value that's described or isn't chosen.
-- Only tested: that all of an item's attributes and comments are read, and that a blank comment
-  counts as none; that data in an ignored directive gets a warning, and that every taxon is
-  described or warned of when ignored or skipped directives are among the items; which item a
-  variant inherits from, that it's refused if that item is lost, and that inheriting comes before
-  implicit values; that a `-` for what's ruled out anyway changes no description of a taxon or its
-  variants; that a paragraph has no other states or numbers; the rest of the wording, including
-  features and "or", "and" and "to"; which controller a warning names; and the wrapping and printing
-  of every paragraph and warning.
+  its gaps. What a main item sets aside for its variants is all of its values, except a lone `-` for
+  a character that's ruled out.
+- Proved: a taxon's description has each chosen value that isn't omitted, once and in the characters'
+  order. A paragraph has all of its values' states, numbers, units and comments, in order.
+- Proved: a chosen value that's omitted gets one warning, with its file and line, unless it's
+  implicit, inherited or a lone `-` with no comment. No other value gets that warning.
+- Only tested:
+  - that all of an item's attributes and comments are read, and that a blank comment counts as none;
+  - that data in an ignored directive gets a warning, and that every taxon is described or warned of
+    when ignored or skipped directives are among the items;
+  - which item a variant inherits from, that it's refused if a directive among the items took that
+    item in, and that inheriting comes before implicit values;
+  - that a `-` for what's ruled out anyway changes no description of a taxon or its variants;
+  - that a paragraph has no extra states or numbers, and the rest of its wording, including features
+    and "or", "and" and "to";
+  - a warning's wording, including which character it says was omitted and which ruled it out;
+  - the wrapping and printing of every paragraph and warning.
 
 **Paragraphs, headings and choosing**
 - Proved: dividing a taxon's values into paragraphs loses, repeats and reorders none. They're parted
   just where a heading or a new paragraph was asked for, and no paragraph is empty.
 - Proved: a heading is put in front of exactly one paragraph if a character that it covers is
   described, and otherwise of none. It covers all of that paragraph's characters.
-- Proved: a number is chosen if it's not excluded, and either it's included or nothing is. The step
-  that describes a taxon gets the omissions that follow from all of its values, and only filters out
-  the values and warnings of characters that aren't chosen.
-- Proved: which names a NAME matches, and that no description is printed if one was found to match
-  nothing. That the directives leave a taxon is checked on every run.
+- Proved: a character or an item is chosen just when it's not excluded, and either it's included or
+  nothing of its kind is. Leaving a character out removes only its own value and its warning of being
+  ruled out. It still rules out others.
+- Proved: `--taxon NAME` matches just the names that are NAME, or begin with NAME and a space. No
+  description is printed once a NAME is found to match nothing.
+- Checked on every run: that the directives leave a taxon.
 - Only tested: reading the six directives, and a heading's wording; that a heading is on the first
   paragraph that it covers; numbering the items, picking the taxa and finding unmatched names; and
   that an item that isn't chosen is still checked and inherited from.
 
 **Numbers**
-- Proved: a numeric value holds exactly the signs, digits and points that were read, and its
-  paragraph has each of its numbers unchanged.
-- Only tested: the dashes and parentheses around them, and the checks that they're whole or go from
-  low to high.
+- Proved: a numeric value is kept exactly as it's written, and its paragraph has each of its numbers
+  unchanged.
+- Only tested: telling a minus sign from a range's dash, the dashes and parentheses that are printed,
+  and the checks that numbers are whole or go from low to high.
 
 **Mistakes**
-- Proved: the file and line that are given for a parser's position are right, in the file as it's
+- Proved: the place that a message points to is given its right file and line, in the file as it's
   saved with its marks. No description is printed until all the data has been accepted, and refused
   data ends with a message and exit code 1.
-- Only tested: that each mistake is noticed, that the position is the mistake's own, the message's
+- Only tested: that each mistake is noticed, that the place is the mistake's own, the message's
   text, and the lines of unpaired brackets and bad UTF-8. Over 40 mistakes are planted, one at a
   time, in three files with generated layouts.
 
 Whole reports are also compared with a simple model, on generated data sets. Those have several
 taxa, variants, implicit values, numbers, text, all three dependency directives, headings,
 paragraphs, choices, marks, and comments that are full of punctuation. Other tests damage the input,
-and run a million attributes, four million marks and a comment that's nested a million deep. Indexes
-and arithmetic that the compiler couldn't prove are checked at run time. It hasn't been compared with
-other DELTA programs.
+and run a million attributes, four million marks and a comment that's nested a million deep. The
+program hasn't been compared with other DELTA programs.
