@@ -491,3 +491,51 @@ test "notes cost a variant its main item among the items, but not before them" w
     stderr: "-:1: warning: *CHARACTER NOTES isn't supported, so it's skipped\n",
   }
 }
+
+// Runs the command on one file, which has these lines.
+fn run_data(lines: [Str]) -> CommandResult {
+  var found = CommandResult {}
+  text = lines.join("\n") + "\n"
+  files: [(Str, [u8])] = [("plants", text)]
+  scenarios.run(main, autostart: false, files: files, () => {
+    found = run_command("--width 0 plants")
+  })
+
+  found
+}
+
+test "the marks for less and more are printed as signs, in a comment or out of one" with scenarios {
+  lines = [
+    `*CHARACTER LIST`,
+    `#1. petals/ 1. red/ 2. blue/`,
+    `#2. sepals/ 1. \u60? 5 mm/ 2. \u062?5 mm/`,
+    `*ITEM DESCRIPTIONS`,
+    `# A/ 1,1<not \u62?/2\u60? though> 2,1/2`,
+    `# B/ 1,1<if \u60? 5 mm> 2,1`,
+    `# C/ 1,2<if \u62? 5 mm <or \u62?4>> 2,2`,
+  ]
+  stdout = """
+    A
+      Petals red (not >/2< though). Sepals < 5 mm or >5 mm.
+
+    B
+      Petals red (if < 5 mm). Sepals < 5 mm.
+
+    C
+      Petals blue (if > 5 mm (or >4)). Sepals >5 mm.
+
+    """
+  expect run_data(lines) == CommandResult { stdout }
+}
+
+test "the marks for less and more don't make a comment" with scenarios {
+  lines = [
+    `*CHARACTER LIST #1. petals/ 1. red/ 2. blue/`,
+    `*ITEM DESCRIPTIONS`,
+    `# A/ 1,1\u60?rarely\u62?`,
+  ]
+  expect run_data(lines) == CommandResult {
+    exit_code: 1,
+    stderr: "plants:3: error: expected a space after character 1's value, but found '<rarely>'\n",
+  }
+}
