@@ -10,11 +10,11 @@ pub type Unbalanced = never_closed(Size) | never_opened(Size)
 spec fn depth(text: [u8]) -> Int { text.count(b => b == '<') - text.count(b => b == '>') }
 
 // A comment's own outer brackets don't count as inside it.
-spec fn is_inside_comment(text: [u8], at: Int) -> Bool {
+pub spec fn is_inside_comment(text: [u8], at: Int) -> Bool {
   depth(text[..at]) > 0 and depth(text[..at + 1]) > 0
 }
 
-spec fn is_balanced(text: [u8]) -> Bool {
+pub spec fn is_balanced(text: [u8]) -> Bool {
   depth(text) == 0 and every end in 0..=text.size { depth(text[..end]) >= 0 }
 }
 

@@ -1,6 +1,5 @@
 // Puts a comment at each place in a data set, and expects its words to change nothing else.
 import ./damage { every_part }
-import ./marks
 import ./mistakes { line_end_count }
 import ./report { File }
 import ./source { Problem }
@@ -26,10 +25,10 @@ fn without_marked(line: Str) -> Text {
   line.split('[').map(part => "{part.cut(']').1 else part}").join("[")
 }
 
-// Adds the angle brackets that it takes for all of them to pair up, counting those that are marks.
+// Adds the angle brackets that it takes for all the typed ones to pair up.
 fn paired_up(words: Str) -> Text {
   var open = 0, unopened = 0
-  for byte in marks.clean(words).0.bytes {
+  for byte in words.bytes {
     if byte == '<' {
       open += 1
     } else if byte == '>' {
@@ -57,6 +56,11 @@ test "a whole data set inside a comment is ignored, wherever the comment is" {
 
 test "marks inside a comment are ignored, even those for punctuation and line ends" {
   expect_ignored(`\i{}\u10?\u35? B\u47? 1\u44?2 \u60?\u13?\u42?SHOW\u62? \u62?\b0{}`)
+}
+
+test "signs inside a comment are ignored, paired or not" {
+  (less, more) = (`\u60?`, `\u0062?`)
+  expect_ignored(each(less, more, "{more}/2{less}", "<{more}>{more} 1,1 {less}{less}"))
 }
 
 test "any words inside a comment are ignored, wherever it is" (start: u16, size: u8, other: Text) {

@@ -17,6 +17,8 @@ table Piece | coded: Str  | printed: Str {
   item      | "\n# B/"    | " # B/"
   directive | "\n*SHOW"   | " *SHOW"
   nested    | "<,<#>/ 1>" | "(,(#)/ 1)"
+  less      | " ‹5"       | " <5"
+  more      | "›/2 <›>"   | ">/2 (>)"
 }
 
 data Comment { pieces: List<Piece> }
@@ -210,7 +212,7 @@ data DataSet {
   drawn_rules: List<Dependency>,
   first_item: Item,
   other_items: List<Item>,
-  editor: Editor? = none,  // It saves all the files with marks, which the model reads as if typed.
+  editor: Editor? = none,  // It saves all the files with marks, which change no answer.
 }
 
 // Each leads further down from the top, so that they can't go in a circle.
@@ -347,7 +349,8 @@ fn DataSet.describe(self, items: Str, flora: Str = "", wanted: [Text] = []) -> R
 }
 
 fn DataSet.file(self, name: Str, text: Str) -> File {
-  File { name, contents: (@editor?.save(text) else text).into_bytes() }
+  editor = @editor else Editor { settings: [:plain; 11] }
+  File { name, contents: editor.save(text).into_bytes() }
 }
 
 fn expect_as_modeled(set: DataSet) {

@@ -3,7 +3,7 @@
 // Every decision about syntax is made on the masked text. The words of a comment only leave as
 // prose, or quoted in an error, which a claim on `report.describe` enforces.
 import printf
-import ./comments { Masked }
+import ./comments { Masked, filler, is_balanced, is_inside_comment }
 import ./lines { Lines, line_of }
 import ./marks { Origins }
 
@@ -12,11 +12,23 @@ pub data Place { file: Text, line: Int }
 // A mistake in the input. It's an error if it's failed with, and a warning if it's collected.
 pub data Problem { place: Place, message: Text }
 
+// What the parsers see at this offset of the cleaned text. The comments are those of the file as
+// it's saved, so no mark opens or closes one. A '<' or '>' that wasn't typed there is only a sign.
+spec fn seen_byte(written: [u8], at: Int) -> u8 {
+  written_at = marks.origin(written, at)
+  byte = marks.cleaned(written).get(at) else return filler
+  typed = written.get(written_at) else return byte
+  is_sign = byte is '<' | '>' and typed != byte
+  if is_sign or is_inside_comment(written, written_at) { filler } else { byte }
+}
+
 // `masked` has the text with its marks cleaned, and `lines` are those of the file as it's saved.
 pub type Source { name: Text, masked: Masked, origins: Origins, lines: Lines }
   claim @origins.written == @lines.text and @masked.whole() == marks.cleaned(@lines.text)
+  claim every at, byte in @masked.bytes { byte == seen_byte(@lines.text, at) }
 
 pub fn Source.new(name: Str, contents: [u8]) -> Source {
+  claim succeeds == (contents.utf8() is not none and is_balanced(contents))
   claim if succeeds { result.name == name and result.lines.text == contents }
   claim if succeeds { result.masked.whole() == marks.cleaned(contents) }
 

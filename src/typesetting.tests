@@ -3,26 +3,32 @@ import ./damage { every_part }
 import ./report { File }
 
 // How one character is saved.
-table Setting | style: Str | is_coded: Bool {
-  plain       | ""         | false
-  italic      | `\i{}`     | false
-  upright     | `\i0{}`    | false
-  bold        | `\b{}`     | false
-  light       | `\b0{}`    | false
-  coded       | ""         | true
-  bold_coded  | `\b{}`     | true
+pub table Setting | style: Str | is_coded: Bool {
+  plain           | ""         | false
+  italic          | `\i{}`     | false
+  upright         | `\i0{}`    | false
+  bold            | `\b{}`     | false
+  light           | `\b0{}`    | false
+  coded           | ""         | true
+  bold_coded      | `\b{}`     | true
 }
 
 // The settings repeat through the text.
 pub data Editor { settings: [Setting; 11] }
 
-// A line feed is never coded, so each word stays on its line.
+// A line feed is never coded, so each word stays on its line, and nor is a comment's bracket. In
+// the text, ‹ and › stand for the signs for less and more, which can only be written as marks.
 pub fn Editor.save(self, text: Str) -> Text {
   var saved = ""
   for at, char in text.char_list() {
     setting = @settings[at % @settings.size]
     saved.add(setting.style)
-    saved.add(if setting.is_coded and char != '\n' { "\\u{Int(char)}?" } else { "{char}" })
+    saved.add(match char {
+      '‹' => `\u60?`
+      '›' => `\u062?`
+      '\n' | '<' | '>' => "{char}"
+      else => if setting.is_coded { "\\u{Int(char)}?" } else { "{char}" }
+    })
   }
 
   saved
