@@ -1,13 +1,11 @@
 # Notes
 
 ## Open questions about the spec
-- **Should `\u60?` and `\u62?` open and close comments?** They do, since a mark is read as if it
-  were typed. So a `\u62?` in a comment ends it, and what follows is data. They could instead be a
-  way to write "less than" and "more than".
+None.
 
 ## Rules that must always hold
 1. Nothing that I write inside a comment is read as data, or warned of as lost data, however deeply
-   it's nested.
+   it's nested, and whatever marks it has. No mark ever opens or closes a comment.
 2. A range of states means every state from one end to the other, both in the description and when
    it controls another character.
 3. A character is omitted only when every state that my taxon may have rules it out.
@@ -25,7 +23,7 @@
 11. A heading is printed exactly once for a taxon if a character that it covers is described, and
     otherwise never.
 12. Putting words in italics or bold never changes a description or a warning.
-13. Files with no marks give just the answers that they gave before marks were read.
+13. Reading marks changes no answer for a file that has none.
 
 ## Other rules
 - Characters are described in the list's order, and neighbors with the same subject share a sentence
@@ -80,7 +78,8 @@
   they're named, was taken in by a directive among the items. That `#` needn't have a name,
   and may be one of `*CHARACTER NOTES`, since a note's `#` can't be told from a taxon's.
 - Typesetting marks are read before anything else, so one that stands for a digit, a blank or DELTA's
-  punctuation acts as that does. A mark's code may have any number of leading zeros.
+  punctuation acts as that does, except for the signs `<` and `>`. Those are like any letter, so a
+  slash before one doesn't end a phrase. A mark's code may have any number of leading zeros.
 - Lines are counted in the file as it's saved. `\u10?` and `\u13?` part words as a line end does, but
   add no line, and a CR and an LF with a mark between them are two line ends.
 - A mistake in a phrase or an attribute is reported at the line of the word that's wrong, and one
@@ -88,6 +87,6 @@
   taxa has no line to report.
 - A comment that's empty or blank can't stand for a value, a name, a feature or a state.
 - A comment can't come between a taxon's closing slash and its first attribute. In a name, a feature,
-  a state or a unit, a `>` just before a digit or `=` is refused as a sign for "more than", so
+  a state or a unit, a typed `>` just before a digit or `=` is refused as a sign for "more than", so
   `<usually> 3-lobed` needs its space. No space is put after a comment that has none.
 - Control characters in the data are printed as U+FFFD.

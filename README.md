@@ -83,8 +83,11 @@ state, and `1. < 5 mm/ 2. > 5 mm/` is the one state "5 mm", since the rest is a 
 | `\u`, decimal digits and `?` | The Unicode character with that code. `\u246?` is ö, and `\u177?` is ± |
 
 A mark is read wherever it stands, as if you'd typed what it stands for. So descriptions, messages and
-`--taxon` go by the cleaned words, and `\u60?` and `\u62?` are a comment's brackets. The lines in
-messages are still those of your file, even after a `\u10?`. The NAME of `--taxon` is taken as typed.
+`--taxon` go by the cleaned words. The lines in messages are still those of your file, even after a
+`\u10?`. The NAME of `--taxon` is taken as typed.
+
+The exceptions are `\u60?` and `\u62?`, which are the ordinary signs < and >. They're printed so,
+needn't pair up, and never open or close a comment: `1,1<if \u60? 5 mm>` gives "red (if < 5 mm)".
 
 Anything else with a backslash stays as written, with no warning. That includes `\par{}`, `\I{}`, `\i`,
 `\u246`, `\u-3913?` and a code that no character has (55296 to 57343, or above 1114111). What cleaning
@@ -121,7 +124,7 @@ given only if both it and the taxon are chosen.
   skipped with a warning, though its angle brackets still have to pair up.
 - Other typesetting marks, such as `\par{}`, and coded comments, such as `<@probably>`. They're
   printed as ordinary text.
-- `<` and `>` as signs for less and more. They always mark a comment.
+- Typed `<` and `>` as signs for less and more. They always mark a comment.
 - Numbers with exponents, and comments in the middle of a numeric range.
 - Checks that are particular to a type of states: `&` is accepted for exclusive characters too.
 - Encodings other than UTF-8. Convert an older file first, as with `iconv -f cp1252 -t utf-8`.
@@ -135,16 +138,18 @@ hangs.
 
 **Typesetting marks**
 - Proved: the text that's parsed is the file with just the marks above replaced, in one pass. A file
-  with no marks is left as it is. A mark for italics or bold makes no difference to that text,
-  unless it's put in the middle of another mark.
+  with no marks is left as it is. A mark for italics or bold makes no difference to that text, or to
+  which of its `<` and `>` are signs, unless it's put in the middle of another mark.
 - Only tested: that descriptions, warnings and errors are then the same as for typed text. Their
   line numbers can differ, if a mark stands for a line end or comes between a CR and an LF.
 
 **Comments**
-- Proved: all that's inside a comment, at any depth, is hidden before the file is parsed, and nothing
-  else is. That step refuses a file if and only if its angle brackets don't pair up. Whatever you add
-  to a comment is hidden too, if its own brackets pair up. Brackets that are written as marks count.
-  So do a `<` and a later `>` that you meant as signs, and all the data between them is hidden.
+- Proved: nothing in a comment is data, whatever marks it has. Comments go by the brackets that you
+  typed, so no mark opens or closes one. All that's inside one, at any depth, is hidden before the
+  file is parsed. So are the signs `\u60?` and `\u62?`, and nothing else is. That step refuses a UTF-8
+  file if and only if its typed brackets don't pair up. Whatever you add to a comment is hidden too,
+  if its own typed brackets pair up. A typed `<` and a later `>` are brackets even if you meant them
+  as signs, and all the data between them is hidden.
 - Proved: a comment's words are taken out again in just two places, to word text for printing and to
   quote it in an error.
 - Only tested: that those words are then just printed, and change nothing else. Generated comments
@@ -216,6 +221,6 @@ hangs.
 
 Whole reports are also compared with a simple model, on generated data sets. Those have several
 taxa, variants, implicit values, numbers, text, all three dependency directives, headings,
-paragraphs, choices, marks, and comments that are full of punctuation. Other tests damage the input,
+paragraphs, choices, marks, and comments that are full of punctuation and signs. Other tests damage the input,
 and run a million attributes, four million marks and a comment that's nested a million deep. The
 program hasn't been compared with other DELTA programs.

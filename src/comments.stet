@@ -7,7 +7,7 @@ pub const filler: u8 = '_'
 pub type Unbalanced = never_closed(Size) | never_opened(Size)
 
 // How many comments are open after this text.
-spec fn depth(text: [u8]) -> Int { text.count(b => b == '<') - text.count(b => b == '>') }
+pub spec fn depth(text: [u8]) -> Int { text.count(b => b == '<') - text.count(b => b == '>') }
 
 // A comment's own outer brackets don't count as inside it.
 pub spec fn is_inside_comment(text: [u8], at: Int) -> Bool {
@@ -49,16 +49,31 @@ pub proof fn only_filler_is_added(before: [u8], words: [u8], after: [u8]) {
   }
 }
 
-// A file's text. Other modules can only get at the words of its comments by calling `unmasked`.
-pub type Masked { original: Text, pub readonly bytes: List<u8> }
-  claim @bytes.size == @original.size
-  claim every at, byte in @bytes { byte == masked_byte(@original, at) }
+// A file's text. Other modules can only get at the words of its comments by calling `unmasked` or
+// `parenthesized`. `syntax` has a '<' or a '>' only where the text's is a bracket, and not a sign.
+pub type Masked { original: Text, syntax: List<u8>, pub readonly bytes: List<u8> }
+  claim @bytes.size == @original.size and @syntax.size == @original.size
+  claim every at, byte in @bytes { byte == masked_byte(@syntax, at) }
 
 pub spec fn Masked.whole(self) -> [u8] { @original.bytes }
 
-pub fn Masked.new(take original: Text) -> Masked { Masked { bytes: mask(original), original } }
+pub fn Masked.new(take original: Text, take syntax: List<u8>) -> Masked {
+  require syntax.size == original.size
+
+  Masked { bytes: mask(syntax), original, syntax }
+}
 
 pub fn Masked.unmasked(self, start: Size, end: Size) -> Str { @original[start..end] }
+
+// The same words, with parentheses in place of brackets.
+pub fn Masked.parenthesized(self, start: Size, end: Size) -> Text {
+  var words = copy @original.bytes[start..end]
+  for at, byte in @syntax[start..end] {
+    if byte == '<' { words[at] = '(' } else if byte == '>' { words[at] = ')' }
+  }
+
+  words.into_text() else panic("a bracket is a whole character")
+}
 
 // Returns the text with the inside of each outermost comment filled in, so `1<a/<b>>/2` becomes
 // `1<_____>/2`. An offset means the same place in both.

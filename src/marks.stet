@@ -1,5 +1,8 @@
-// Reads the typesetting marks that an editor leaves, as if what they stand for had been typed.
+// Reads the typesetting marks that an editor leaves, as if what they stand for had been typed. The
+// exception is a mark for '<' or '>', which is a sign for less or more, and never a bracket.
 part proofs/marks
+
+import ./comments { depth, filler }
 
 pub spec fn is_style(word: [u8]) -> Bool {
   word == `\i{}`.bytes or word == `\i0{}`.bytes or word == `\b{}`.bytes or word == `\b0{}`.bytes
@@ -35,6 +38,23 @@ pub spec fn cleaned(text: [u8]) -> [u8] {
   if size == 0 { [text[0]] + cleaned(text[1..]) } else { meaning(text) + cleaned(text[size..]) }
 }
 
+// What the mark that begins the text is to DELTA's syntax, in which a sign means nothing.
+spec fn role(text: [u8]) -> [u8] {
+  claim result.size == meaning(text).size
+
+  if leading_code(text) is some(60 | 62) { [filler] } else { meaning(text) }
+}
+
+// The cleaned text, with filler in place of each sign.
+pub spec fn syntax_of(text: [u8]) -> [u8] {
+  decreases text.size
+  claim result.size == cleaned(text).size
+
+  if text.is_empty() { return [] }
+  size = mark_size(text)
+  if size == 0 { [text[0]] + syntax_of(text[1..]) } else { role(text) + syntax_of(text[size..]) }
+}
+
 // Where the cleaned text's byte at this offset was written, or else the mark that stands for it.
 pub spec fn origin(text: [u8], at: Int) -> Int {
   decreases text.size
@@ -52,7 +72,7 @@ pub spec fn origin(text: [u8], at: Int) -> Int {
 pub proof fn unmarked_text_is_unchanged(text: [u8], at: Int) {
   require every start in 0..text.size { mark_size(text[start..]) == 0 }
 
-  claim cleaned(text) == text and origin(text, at) == at
+  claim cleaned(text) == text and syntax_of(text) == text and origin(text, at) == at
 
   if text.size > 0 { unmarked_text_is_unchanged(text[1..], at - 1) }
 }
@@ -67,6 +87,7 @@ pub proof fn styles_change_nothing(before: [u8], style: [u8], after: [u8]) {
   require is_style(style), not splits_mark(before + after, before.size)
 
   claim cleaned(before + style + after) == cleaned(before + after)
+  claim syntax_of(before + style + after) == syntax_of(before + after)
 
   // With the style or without it, no mark reaches past `before`, so it's cleaned by itself.
   cleaned_apart(before, after)
@@ -114,21 +135,28 @@ pub fn Origins.written_offset(self, at: Size) -> Size {
   last.written + (at - last.cleaned)
 }
 
-// What this leaves isn't looked at again, even if it spells a mark.
-pub fn clean(written: Str) -> (Text, Origins) {
-  claim result.0.bytes == cleaned(written) and result.1.written == written.bytes
+// `syntax` is the text with filler in place of each sign, so its only brackets are the typed ones.
+pub data Cleaned { text: Text, syntax: List<u8>, origins: Origins }
 
-  var text = "", ends = List<MarkEnd>(), at = 0
+// What this leaves isn't looked at again, even if it spells a mark.
+pub fn clean(written: Str) -> Cleaned {
+  claim result.text.bytes == cleaned(written) and result.syntax == syntax_of(written)
+  claim result.origins.written == written.bytes
+
+  var text = "", syntax = List<u8>(), ends = List<MarkEnd>(), at = 0
   while at < written.size {
     invariant text.bytes + cleaned(written.bytes[at..]) == cleaned(written)
+    invariant syntax + syntax_of(written.bytes[at..]) == syntax_of(written)
     invariant are_in_order(ends) and every end in ends { end.cleaned <= text.size }
 
     // The ends so far give the origin of each byte that's been added.
     invariant leads_back(written, at, text.size, ends)
 
     if leading_mark(written.bytes[at..]) is some(mark) {
-      spec size = text.size
+      size = text.size
       if mark.stands_for is some(char) { text.push_char(char) }
+      is_sign = mark.stands_for is some('<' | '>')
+      if is_sign { syntax.push(filler) } else { syntax.extend(text.bytes[size..]) }
       end = MarkEnd { cleaned: text.size, written: at + mark.size }
       proof past_mark(written, at, size, ends, end)
       ends.push(end)
@@ -137,9 +165,10 @@ pub fn clean(written: Str) -> (Text, Origins) {
       end = at + 1 + written.bytes[at + 1..].find_or_end('\\')
       proof past_plain_bytes(written, at, text.size, ends, end)
       text.add(written[at..end])
+      syntax.extend(written.bytes[at..end])
       at = end
     }
   }
 
-  (text, Origins { written: proof_only(written.bytes), ends })
+  Cleaned { text, syntax, origins: Origins { written: proof_only(written.bytes), ends } }
 }

@@ -1,4 +1,4 @@
-fn text_of(written: Str) -> Text { clean(written).0 }
+fn text_of(written: Str) -> Text { clean(written).text }
 
 test "italics and bold stand for nothing, and needn't pair up" {
   expect text_of(`\i{}Poa\i0{} L.`) == "Poa L."
@@ -35,7 +35,7 @@ test "what cleaning leaves isn't cleaned again" {
 }
 
 test "each byte leads back to where it, or its mark, was written" {
-  (text, origins) = clean(`a\i{}\b{}b\u246?\u10?c\i0{}`)
+  Cleaned { text, origins, .. } = clean(`a\i{}\b{}b\u246?\u10?c\i0{}`)
   expect text == "abö\nc"
   expect List.filled_by(7, at => origins.written_offset(at)) == [0, 9, 10, 11, 16, 21, 27]
 }

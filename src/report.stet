@@ -29,6 +29,7 @@ pub data UnmetChoice { problem: Problem, warnings: List<Problem> }
 pub fn describe(files: [File], wanted: [Text] = []) -> Report {
   // No parser sees inside a comment, except as words to print or to quote in an error.
   claim never uses Masked.unmasked except [Span.prose, Span.expected]
+  claim never uses Masked.parenthesized except [Span.prose]
 
   // Each taxon is described without just what the rules that were read rule out for it.
   claim before describe_taxon(taxon, _, omitted, _, _, _) {

@@ -32,9 +32,10 @@ pub fn Source.new(name: Str, contents: [u8]) -> Source {
   claim if succeeds { result.name == name and result.lines.text == contents }
   claim if succeeds { result.masked.whole() == marks.cleaned(contents) }
 
-  (text, origins) = marks.clean(decode(name, contents))
+  marks.Cleaned { text, syntax, origins } = marks.clean(decode(name, contents))
+  proof marks.same_balance(contents, 0)
   lines = Lines.new(contents)
-  masked = Masked.new(text) catch unbalanced {
+  masked = Masked.new(text, syntax) catch unbalanced {
     (at, message) = match unbalanced {
       :never_closed(at) => (at, "this comment's '<' is never closed")
       :never_opened(at) => (at, "this '>' doesn't close a comment")
@@ -42,6 +43,10 @@ pub fn Source.new(name: Str, contents: [u8]) -> Source {
 
     line = lines.line_at(origins.written_offset(at))
     fail Problem { place: Place { file: name, line }, message }
+  }
+
+  prove every at, byte in masked.bytes { byte == seen_byte(contents, at) } by {
+    marks.same_comments(contents, at)
   }
 
   Source { name, masked, origins, lines }
@@ -228,13 +233,13 @@ pub fn Span.prose(self, style: Comments) -> Text {
 
     size = rest.masked().find('>') else break
     comment = rest.eat_bytes(size + 1)
-    inside = @source.masked.unmasked(comment.start + 1, comment.end - 1).trim()
+    padded = @source.masked.parenthesized(comment.start + 1, comment.end - 1)
+    inside = padded.trim()
     if inside.is_empty() { continue }
-    nested = inside.replace("<", "(").replace(">", ")")
     match style {
       :omitted => {}
-      :in_parentheses => prose.add(" ({nested})")
-      :unbracketed => prose.add(" {nested}")
+      :in_parentheses => prose.add(" ({inside})")
+      :unbracketed => prose.add(" {inside}")
     }
   }
 

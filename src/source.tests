@@ -46,12 +46,25 @@ test "a mark for a line end parts words, but lines are those of the file as it's
   expect prose_of(`a\u10?b\u13?c`, :omitted) == "a b c"
   expect problem_in(`\u10?\u13?` + "\n" + `\u10?<` + "\n")
     == "2: this comment's '<' is never closed"
-  expect problem_in("a\r" + `\i{}` + "\n" + `\u62?`) == "3: this '>' doesn't close a comment"
+  expect problem_in("a\r" + `\i{}` + "\n" + `>`) == "3: this '>' doesn't close a comment"
   expect problem_in(concat([`\u10?`, [0xe9]])) == "1: this line isn't UTF-8"
 }
 
-test "a mark is read as if it were typed, even for a bracket, an escape or a byte-order mark" {
-  expect prose_of(`a \u60?b> <c\u62?`, :in_parentheses) == "a (b) (c)"
+test "a mark is read as if it were typed, even for an escape or a byte-order mark" {
   expect prose_of(`\u27?[2J`, :omitted) == "\u{fffd}[2J"
   expect prose_of(each(`\u65279?`, `\i{}` + "\u{feff}") + "a", :omitted) == "a"
+}
+
+test "a mark for < or > is a sign at any depth, and is no partner for a bracket" {
+  expect prose_of(`\u60?a <\u62?b <\u0060?>> \u62?`, :in_parentheses) == "<a (>b (<)) >"
+  expect problem_in(`a \u60?b>`) == "1: this '>' doesn't close a comment"
+  expect problem_in(`<c\u62?`) == "1: this comment's '<' is never closed"
+}
+
+test "a sign doesn't end a phrase or begin a word, as a bracket does" {
+  source = Source.new("f", `a/\u60?b \u62?#c \u62?=5/ #d`)
+  var rest = source.span()
+  expect rest.eat_until_mark('#').prose(:omitted) == "a/<b >#c >=5/"
+  rest = source.span()
+  expect rest.eat_phrase("it").prose(:omitted) == "a/<b >#c >=5"
 }
