@@ -539,3 +539,27 @@ test "the marks for less and more don't make a comment" with scenarios {
     stderr: "plants:3: error: expected a space after character 1's value, but found '<rarely>'\n",
   }
 }
+
+const closes_comment =
+  `warning: this '>' closes a comment; if you meant the sign for 'more than', write \u62?` + "\n"
+
+test "typed signs that hide a taxon get a warning" with scenarios {
+  lines = [
+    "*CHARACTER LIST #1. wings/ 1. short/ 2. long/",
+    "*ITEM DESCRIPTIONS",
+    "# A/ 1,1<rarely <5 mm>",
+    "# B/ 1,2<usually >8 mm>",
+  ]
+  expect run_data(lines) == CommandResult {
+    stdout: "A\n  Wings short (rarely (5 mm) # B/ 1,2(usually )8 mm).\n",
+    stderr: "plants:4: {closes_comment}",
+  }
+}
+
+test "typed signs that hide a state get a warning" with scenarios {
+  lines = [
+    "*CHARACTER LIST", "#1. wings/", "1. < 5 mm/", "2. > 5 mm/", "*ITEM DESCRIPTIONS", "# A/ 1,1",
+  ]
+  expect run_data(lines)
+    == CommandResult { stdout: "A\n  Wings 5 mm.\n", stderr: "plants:4: {closes_comment}" }
+}
