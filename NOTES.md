@@ -51,7 +51,9 @@ None.
 - What depends on a controller that's omitted, or coded only `-`, is omitted.
 - An explicit `U` counts as coded, and gets the warning if it's ruled out. So does a lone `-` with a
   comment that isn't blank. Any other lone `-` agrees with the rule, and gets none.
-- A slip that's still valid DELTA gets no warning, such as `# A/# B/`, which is one taxon.
+- A slip that's still valid DELTA gets no warning, such as `# A/# B/`, which is one taxon. The
+  exception is a typed `>` before a number. What's on each side of it is judged after marks are read.
+  Each gets its own warning, chosen or not, ahead of the warnings about its file's directives.
 - Of two settings for a character's type or implicit value, the later counts, with no warning.
 - Implicit and inherited values are printed like coded ones, but get no warning if they're ruled out.
 - A variant doesn't inherit a lone `-`, with or without comments, for a character that's ruled out in

@@ -70,9 +70,17 @@ that's unknown, variable or not coded may have any state. One that doesn't apply
 dependents are omitted too. A variant doesn't inherit a lone `-` for a character that's ruled out in
 its main item.
 
-A slip that's still valid DELTA gets no warning. Without its first slash, `1. red 2. blue/` is one
-state, and `1. < 5 mm/ 2. > 5 mm/` is the one state "5 mm", since the rest is a comment. Declare
-`*NUMBERS OF STATES` to catch a missing slash between states.
+Most slips that are still valid DELTA get no warning. Without its first slash, `1. red 2. blue/` is
+one state. Declare `*NUMBERS OF STATES` to catch a missing slash between states.
+
+A typed `<` or `>` is always a bracket. So `1. < 5 mm/ 2. > 5 mm/` is the one state "5 mm", since the
+rest is a comment. Write `\u60?` and `\u62?` for the signs. A typed `>` gets a warning if it has a blank
+or a line end before it, and after it a digit, or one space and a digit. That's so at any depth and in
+any directive, even if you did mean a bracket, as in `1,1<rarely > 2,1`.
+
+The warning doesn't catch a `>` with no blank before it (`length>8`, `(>8`), or one that's followed by
+anything else (`>half`, `>=8`, `>.5`, `> -2`, two spaces or a line end). The data between such a `>`
+and an earlier `<` can still be lost silently.
 
 ## Typesetting marks
 
@@ -153,7 +161,8 @@ hangs.
 - Proved: a comment's words are taken out again in just two places, to word text for printing and to
   quote it in an error.
 - Only tested: that those words are then just printed, and change nothing else. Generated comments
-  are tried at every position of a data set.
+  are tried at every position of a data set. The warning about a `>` before a number is only tested
+  too. It's the one other thing that looks inside a comment.
 
 **Ranges**
 - Proved: a range of states stands for both its ends and each state between them, once and in order,

@@ -75,6 +75,19 @@ pub fn Masked.parenthesized(self, start: Size, end: Size) -> Text {
   words.into_text() else panic("a bracket is a whole character")
 }
 
+// The offset of each closing bracket, at any depth, that reads like "more than" before a number.
+pub fn Masked.sign_like_brackets(self) -> List<Size> {
+  var found = List<Size>()
+  for at, byte in @syntax {
+    if byte != '>' { continue }
+    is_after_blank = @syntax.get(at - 1) is some(before) and before.is_space()
+    is_before_number = @syntax[at + 1..] is ['0'..='9', ..] | [' ', '0'..='9', ..]
+    if is_after_blank and is_before_number { found.push(at) }
+  }
+
+  found
+}
+
 // Returns the text with the inside of each outermost comment filled in, so `1<a/<b>>/2` becomes
 // `1<_____>/2`. An offset means the same place in both.
 pub fn mask(text: [u8]) -> List<u8> {

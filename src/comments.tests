@@ -2,9 +2,11 @@
 import ./damage { every_part }
 import ./mistakes { line_end_count }
 import ./report { File }
+import ./signs { closes_comment }
 import ./source { Problem }
 
-// Returns the descriptions and the warnings, or else the error, less what's in square brackets.
+// Returns the descriptions and the warnings, or else the error, less what's in square brackets. The
+// warning about a comment's own bracket is left to signs.tests.
 fn outcome(contents: [u8]) -> List<Text> {
   found = report.describe([File { name: "f", contents }]) catch e {
     return match e {
@@ -15,9 +17,10 @@ fn outcome(contents: [u8]) -> List<Text> {
     }
   }
 
+  warnings = found.warnings.filter(warning => warning.message != closes_comment)
   lines = found.descriptions.map(
     description => "{description.name}: {description.paragraphs.join(" ¶ ")}"
-  ) + found.warnings.map(warning => "{warning.place.line}: {warning.message}")
+  ) + warnings.map(warning => "{warning.place.line}: {warning.message}")
   lines.map(line => without_marked(line))
 }
 
@@ -60,7 +63,7 @@ test "marks inside a comment are ignored, even those for punctuation and line en
 
 test "signs inside a comment are ignored, paired or not" {
   (less, more) = (`\u60?`, `\u0062?`)
-  expect_ignored(each(less, more, "{more}/2{less}", "<{more}>{more} 1,1 {less}{less}"))
+  expect_ignored(each(less, more, "{more}/2{less}", "<{more}>{more} 1,1 {less}{less}", "<5 or >8"))
 }
 
 test "any words inside a comment are ignored, wherever it is" (start: u16, size: u8, other: Text) {

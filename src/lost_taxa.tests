@@ -1,6 +1,7 @@
 // Puts generated directives among the items, and expects each taxon to be described or warned of.
 import ./mistakes { line_end_count }
 import ./report { File }
+import ./signs { closes_comment }
 import ./source { Place, Problem }
 
 // The count is the number that the directive is known to take.
@@ -50,6 +51,7 @@ data Expected {
   text: Text = "*CHA LIS #1. wings/ 1. absent/ 2. present/ *ITE DES # First/",
   count: Int = 0,
   described: List<Text> = ["First"],
+  bracket_warnings: List<Text> = [],
   warnings: List<Text> = [],
   is_main_lost: Bool = false,
 }
@@ -66,7 +68,9 @@ fn Expected.write(edit self, code: Str) -> Int {
 // Returns its line, and its name if it has one.
 fn Expected.write_item(edit self, item: Item) -> (Int, Text?) {
   label = "Repens{@count}"
-  (@write("#{item.code.replace("@", label)}"), item.printed.map(name => name.replace("@", label)))
+  line = @write("#{item.code.replace("@", label)}")
+  if item is :signed { @bracket_warnings.push("{line}: {closes_comment}") }
+  (line, item.printed.map(name => name.replace("@", label)))
 }
 
 fn Expected.interrupt(edit self, interruption: Interruption) {
@@ -127,7 +131,7 @@ test "every taxon is described, or has one warning at its line" (
   found = report.describe([File { name: "f", contents: expected.text.bytes }])
   expect found.descriptions.map(description => description.name) == expected.described
   expect found.warnings.map(warning => "{warning.place.line}: {warning.message}")
-    == expected.warnings
+    == expected.bracket_warnings + expected.warnings
 }
 
 test "a variant is refused if a directive took in its main item" {

@@ -1,5 +1,6 @@
 // These tests run the real main on a simulated machine.
 import server/scenarios { CommandResult, run_command, start_command }
+import ./signs { closes_comment }
 
 fn with_tool(scene: fn()) {
   chars = "*CHARACTER LIST\n#1. wings/ 1. present/ 2. absent/\n#2. wings/ 1. red/ 2. blue/\n"
@@ -540,9 +541,6 @@ test "the marks for less and more don't make a comment" with scenarios {
   }
 }
 
-const closes_comment =
-  `warning: this '>' closes a comment; if you meant the sign for 'more than', write \u62?` + "\n"
-
 test "typed signs that hide a taxon get a warning" with scenarios {
   lines = [
     "*CHARACTER LIST #1. wings/ 1. short/ 2. long/",
@@ -552,7 +550,7 @@ test "typed signs that hide a taxon get a warning" with scenarios {
   ]
   expect run_data(lines) == CommandResult {
     stdout: "A\n  Wings short (rarely (5 mm) # B/ 1,2(usually )8 mm).\n",
-    stderr: "plants:4: {closes_comment}",
+    stderr: "plants:4: warning: {closes_comment}\n",
   }
 }
 
@@ -560,6 +558,8 @@ test "typed signs that hide a state get a warning" with scenarios {
   lines = [
     "*CHARACTER LIST", "#1. wings/", "1. < 5 mm/", "2. > 5 mm/", "*ITEM DESCRIPTIONS", "# A/ 1,1",
   ]
-  expect run_data(lines)
-    == CommandResult { stdout: "A\n  Wings 5 mm.\n", stderr: "plants:4: {closes_comment}" }
+  expect run_data(lines) == CommandResult {
+    stdout: "A\n  Wings 5 mm.\n",
+    stderr: "plants:4: warning: {closes_comment}\n",
+  }
 }

@@ -31,6 +31,9 @@ pub fn describe(files: [File], wanted: [Text] = []) -> Report {
   claim never uses Masked.unmasked except [Span.prose, Span.expected]
   claim never uses Masked.parenthesized except [Span.prose]
 
+  // The brackets in a comment are only looked at to warn of them.
+  claim never uses Masked.sign_like_brackets except [Source.bracket_warnings]
+
   // Each taxon is described without just what the rules that were read rule out for it.
   claim before describe_taxon(taxon, _, omitted, _, _, _) {
     any dependencies.read(_, _) returned rules {
@@ -42,7 +45,11 @@ pub fn describe(files: [File], wanted: [Text] = []) -> Report {
   for file in files { sources.push(Source.new(file.name, file.contents)) }
 
   var all = List<Directive>(), warnings = List<Problem>()
-  for source in sources { all.append(directives.read(source, edit warnings)) }
+  for source in sources {
+    warnings.append(source.bracket_warnings())
+    all.append(directives.read(source, edit warnings))
+  }
+
   if directives.entries(all, :character_list).is_empty() {
     fail Missing { message: "no file has a *CHARACTER LIST with a character in it" }
   }

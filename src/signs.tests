@@ -4,6 +4,9 @@ import ./mistakes { line_end_count }
 import ./report { File }
 import ./source { Place }
 
+pub const closes_comment =
+  `this '>' closes a comment; if you meant the sign for 'more than', write \u62?`
+
 // What may come before a '>'.
 table Before | code: Str | is_blank: Bool {
   space      | "x "      | true
@@ -61,6 +64,6 @@ test "a typed > is warned of just when it stands before a number, at any depth a
   }
 
   found = report.describe([File { name: "f", contents: text.bytes }]).warnings
-  expect found.filter(it => it.message.contains("closes a comment")).map(it => it.place)
+  expect found.filter(it => it.message == closes_comment).map(it => it.place)
     == lines.map(line => Place { file: "f", line })
 }

@@ -61,6 +61,16 @@ fn decode(name: Str, contents: [u8]) -> Str {
   fail Problem { place, message: "this line isn't UTF-8" }
 }
 
+// A '<' and a later '>' that were meant as signs pair up, and hide all the data between them.
+pub fn Source.bracket_warnings(self) -> List<Problem> {
+  message = `this '>' closes a comment; if you meant the sign for 'more than', write \u62?`
+  @masked.sign_like_brackets().map(at => Problem { place: @place_of(at), message })
+}
+
+fn Source.place_of(self, at: Size) -> Place {
+  Place { file: @name, line: @lines.line_at(@origins.written_offset(at)) }
+}
+
 // All of the file, apart from a byte-order mark.
 pub fn Source.span(self) -> Span {
   claim @masked.bytes == result.unread() or @masked.bytes == "\u{feff}".bytes + result.unread()
@@ -88,7 +98,7 @@ pub fn Span.place(self) -> Place {
   claim result.file == @source.name
     and result.line == line_of(@source.lines.text, marks.origin(@source.lines.text, @start))
 
-  Place { file: @source.name, line: @source.lines.line_at(@source.origins.written_offset(@start)) }
+  @source.place_of(@start)
 }
 
 pub fn Span.problem(self, message: Str) -> Problem { Problem { place: @place(), message } }
