@@ -563,3 +563,31 @@ test "typed signs that hide a state get a warning" with scenarios {
     stderr: "plants:4: warning: {closes_comment}\n",
   }
 }
+
+test "a remark after a text is in parentheses" with scenarios {
+  lines = [
+    "*CHARACTER TYPES 1,TE",
+    "*CHARACTER LIST #1. habitat/ #2. wings/ 1. short/ 2. long/",
+    "*ITEM DESCRIPTIONS",
+    "# A/ 1<Hedges>",
+    "<not checked> 2,1",
+    "#+ A2/ 2,2",
+    "# B/ 1<> <Marshes <wet>><one record> < > <see <fig>>",
+    "# C/ 1<lowland>,U",
+  ]
+  stdout = """
+    A
+      Habitat: Hedges (not checked). Wings short.
+
+    A2
+      Habitat: Hedges (not checked). Wings long.
+
+    B
+      Habitat: Marshes (wet) (one record) (see (fig)).
+
+    C
+      Habitat: (lowland) unknown.
+
+    """
+  expect run_data(lines) == CommandResult { stdout }
+}
