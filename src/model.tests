@@ -134,8 +134,8 @@ fn Character.measure(self, positions: [Int], has_extremes: Bool) -> Meaning {
   Meaning { code, words: if @kind is :real { "{words} mm long" } else { words } }
 }
 
-// `before` comes before the comma, and `after` follows each choice. With no choice, there's no
-// comma.
+// `before` comes before the comma, and `after` follows each choice, or a text. With no choice,
+// there's no comma.
 data Coding { before: Comment?, first: Choice?, second: Choice?, after: Comment? }
 
 // What an item says of one character.
@@ -153,7 +153,13 @@ fn Character.value(self, coding: Coding) -> Value {
   choices = [coding.first, coding.second].filter_map(choice => choice)
   needed = coding.before else Comment { pieces: [] }
   if @kind is :text and (choices.is_empty() or not choices.all(is_special)) {
-    return Value { code: needed.code(), words: " {needed.words()}", states: [], is_plain: false }
+    code = needed.code() + code_of(coding.after)
+    return Value {
+      code,
+      words: " {needed.words()}{aside(coding.after)}",
+      states: [],
+      is_plain: false,
+    }
   }
 
   if choices.is_empty() {

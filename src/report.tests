@@ -347,3 +347,32 @@ test "a warning has the cleaned words, and the file's own line" {
     == "Isoëtes: Épis none.\n2: Isoëtes: omitted character 2 'awns', which is coded but is ruled "
       + "out by character 1 'épis'"
 }
+
+// A comment that may follow a value, and what it adds to the description.
+table Remark | code: Str         | printed: Str {
+  empty      | "<>"              | ""
+  blank      | ` < \i{}\u10?>`   | ""
+  tight      | "<a>"             | " (a)"
+  spaced     | " < b c. >"       | " (b c.)"
+  next_line  | "\n<d <e>>"       | " (d (e))"
+  taxon      | "\n<# B/ 5<Bog>>" | " (# B/ 5(Bog))"
+}
+
+test "remarks leave any value as it was, and each follows it in parentheses" (
+  remarks: List<Remark>,
+) {
+  coded = remarks.map(remark => remark.code).join("")
+  printed = remarks.map(remark => remark.printed).join("")
+  for value in [
+    "5<Hedges>",
+    "5<> < ><Old <dry> walls>",
+    "5,U",
+    "5<a><b>,-",
+    "1,1-3",
+    "3,2",
+    "4,V",
+  ] {
+    alone = outcome(plants, "#A/ {value}").trim_suffix(".")
+    expect outcome(plants, "#A/ {value}{coded}") == "{alone}{printed}."
+  }
+}
