@@ -24,6 +24,7 @@ None.
     otherwise never.
 12. Putting words in italics or bold never changes a description or a warning.
 13. Reading marks changes no answer for a file that has none.
+14. A remark after a text is never printed as part of that text.
 
 ## Other rules
 - Characters are described in the list's order, and neighbors with the same subject share a sentence
@@ -42,6 +43,8 @@ None.
 - A sentence begins with a capital, unless that would change a word such as "pH" or "β-carotene".
 - An item's comments are printed in parentheses, and so are comments nested in any printed comment.
   A comment in a taxon's name is taken for its author, and printed without them.
+- A text is its character's first comment that isn't blank, and any later one is a remark. With `U`,
+  `V` or `-` there's no text, so every comment is a remark.
 - A feature's comment is left out, unless the sentence would be unclear without it: for text, `V`,
   `U`, `-`, or a number whose unit is one word or none. A state's or a unit's comment is left out.
   A feature or a state that's only a comment is printed as that comment.

@@ -62,6 +62,7 @@ the items, or in a file of their own.
 | `1<when dry>,3<rarely <if ever>>` | (when dry) red (rarely (if ever)) |
 | `2,(1-)2-4.5(-9)` | (1–)2–4.5(–9) mm long |
 | `3<any text>` | any text |
+| `3<any text> <a remark>` | any text (a remark) |
 | `1,V`, `1,U`, `1,-` | variable, unknown, not applicable |
 
 A dependent character is omitted only when every state that the taxon may have rules it out. That
@@ -189,6 +190,7 @@ hangs.
   implicit, inherited or a lone `-` with no comment. No other value gets that warning.
 - Only tested:
   - that all of an item's attributes and comments are read, and that a blank comment counts as none;
+  - that a remark after a text is in parentheses of its own;
   - that data in an ignored directive gets a warning, and that every taxon is described or warned of
     when ignored or skipped directives are among the items;
   - which item a variant inherits from, that it's refused if a directive among the items took that

@@ -7,7 +7,7 @@ import ./values { Joiner, Term, Value, fill_ranges, has_no_gaps, spells_out }
 pub type Attribute {
   pub readonly character: Int,
   pub readonly place: Place,
-  pub readonly comment: Text,             // The one before the comma, or a text character's text.
+  pub readonly comment: Text,             // The one before the comma, or a text and its remarks.
   pub readonly terms: List<Term>,         // Only a text character may have none.
   pub readonly is_assumed: Bool = false,  // The item doesn't code it itself.
 }
@@ -45,7 +45,7 @@ pub fn eat(edit rest: Span, characters: [Character]) -> Attribute {
   comments = rest.eat_comments()
   has_values = rest.eat(",")
   is_text = character.kind is :text and not has_values
-  var comment = comments.prose(if is_text { :unbracketed } else { :in_parentheses })
+  var comment = comments.prose(if is_text { :text_and_remarks } else { :in_parentheses })
   terms: List<Term> = if has_values {
     eat_terms(edit rest, character)
   } else if character.state_if_bare is some(state) {

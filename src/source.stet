@@ -228,11 +228,15 @@ pub fn Span.eat_phrase(edit self, what: Str) -> Span {
 }
 
 // What to do with the outermost comments. Those nested in them always go in parentheses.
-pub type Comments = omitted | in_parentheses | unbracketed
+pub type Comments =
+  | omitted
+  | in_parentheses
+  | unbracketed
+  | text_and_remarks  // The first that isn't blank is unbracketed, and the rest are in parentheses.
 
 // Returns the words on one line, without any character that a terminal would act on.
 pub fn Span.prose(self, style: Comments) -> Text {
-  var rest = self, prose = ""
+  var rest = self, prose = "", has_comment = false
   loop {
     plain = rest.eat_bytes(rest.masked().find_or_end('<'))
     words = @source.masked.unmasked(plain.start, plain.end)
@@ -250,7 +254,10 @@ pub fn Span.prose(self, style: Comments) -> Text {
       :omitted => {}
       :in_parentheses => prose.add(" ({inside})")
       :unbracketed => prose.add(" {inside}")
+      :text_and_remarks => prose.add(if has_comment { " ({inside})" } else { " {inside}" })
     }
+
+    has_comment = true
   }
 
   printf.replace_control_chars(prose.words().list().join(" "))
