@@ -8,7 +8,8 @@ None.
    it's nested, and whatever marks it has. No mark ever opens or closes a comment.
 2. A range of states means every state from one end to the other, both in the description and when
    it controls another character.
-3. A character is omitted only when every state that my taxon may have rules it out.
+3. A character is omitted only when every state that my taxon may have rules it out, however many
+   states its controller has.
 4. Whatever I coded is either in the description or named in a warning, unless I chose to leave it
    out.
 5. My numbers are printed as I wrote them, and never rounded.
@@ -64,6 +65,8 @@ None.
   omitted from the main item, or a `-` that no rule accounts for.
 - Rules about the same two characters add up. Each controller is judged by itself, so a character
   that only a combination of controllers would rule out is kept.
+- A family of 11,000 species, whose genus has 700 states and controls 2,100 characters, takes a few
+  seconds at most, with any dependency directive and with `--taxon`.
 - In an item, a range of states may run downward, as in `3-1`. Numbers, and ranges in a directive,
   have to go from low to high.
 - Characters and states have to be numbered 1, 2, 3 and so on.

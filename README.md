@@ -232,6 +232,7 @@ hangs.
 
 Whole reports are also compared with a simple model, on generated data sets. Those have several
 taxa, variants, implicit values, numbers, text, all three dependency directives, headings,
-paragraphs, choices, marks, and comments that are full of punctuation and signs. Other tests damage the input,
-and run a million attributes, four million marks and a comment that's nested a million deep. The
-program hasn't been compared with other DELTA programs.
+paragraphs, choices, marks, and comments that are full of punctuation and signs. Other tests damage
+the input, and run a million attributes, four million marks, a comment that's nested a million deep,
+and 11,000 species whose genus has 700 states and controls 2,100 characters. The program hasn't been
+compared with other DELTA programs.

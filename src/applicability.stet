@@ -3,11 +3,44 @@ import ./attributes { Attribute }
 import ./values { Term, names_state }
 
 // There's one rule for each pair of characters, with all that the directives say about that pair.
-pub data Rule {
-  controller: Int,
-  state_count: Size,     // The controller's.
-  ruling_out: Set<Int>,  // Its states that rule the dependent out.
-  dependent: Int,
+// Every rule is tried on every taxon, so trying one mustn't cost more if its controller has many
+// states. It lists either those that allow the dependent or those that don't, whichever are fewer.
+pub type Rule {
+  pub readonly controller: Int,
+  pub readonly state_count: Size,  // The controller's.
+  pub readonly dependent: Int,
+  listed: Set<Int>,
+  is_allowing: Bool,  // Whether the listed states are those that allow it.
+  allows_some_state: Bool,
+}
+  claim @allows_some_state == any state in 1..=@state_count { @listed.has(state) == @is_allowing }
+
+pub fn Rule.new(controller: Int, state_count: Size, ruling_out: Set<Int>, dependent: Int) -> Rule {
+  claim result.controller == controller and result.dependent == dependent
+  claim result.state_count == state_count
+  claim every state in 1..=state_count { result.allows(state) == not ruling_out.has(state) }
+
+  is_allowing = ruling_out.size > state_count / 2
+  listed = if is_allowing { other_states(ruling_out, state_count) } else { ruling_out }
+  var first_allowing = 1
+  while first_allowing <= state_count and ruling_out.has(first_allowing) { first_allowing += 1 }
+  allows_some_state = first_allowing <= state_count
+  Rule { controller, state_count, dependent, listed, is_allowing, allows_some_state }
+}
+
+fn other_states(states: Set<Int>, count: Size) -> Set<Int> {
+  claim every state in 1..=count { result.has(state) == not states.has(state) }
+
+  var others = Set<Int>()
+  for state in 1..count + 1 {
+    if not states.has(state) { others.add(state) }
+  }
+
+  others
+}
+
+pub fn Rule.allows(self, state: Int) -> Bool {
+  1 <= state <= @state_count and @listed.has(state) == @is_allowing
 }
 
 pub type Attributes = Map<Int, Attribute>  // By their characters' numbers.
@@ -21,7 +54,7 @@ spec fn may_have(known: Attributes, character: Int, state: Int) -> Bool {
 
 spec fn may_be_allowed(rule: Rule, known: Attributes) -> Bool {
   any state in 1..=rule.state_count {
-    may_have(known, rule.controller, state) and not rule.ruling_out.has(state)
+    may_have(known, rule.controller, state) and rule.allows(state)
   }
 }
 
@@ -60,8 +93,7 @@ pub fn ruled_out(rules: [Rule], known: Attributes) -> Map<Int, Int> {
 
   // Mere ignorance never costs a taxon a character, unless a rule leaves no state that allows it.
   claim if every rule in rules {
-    not known.has(rule.controller)
-      and any state in 1..=rule.state_count { not rule.ruling_out.has(state) }
+    not known.has(rule.controller) and any state in 1..=rule.state_count { rule.allows(state) }
   } {
     result.is_empty()
   }
@@ -105,21 +137,12 @@ pub proof fn needless_dash_omits_the_same(
 fn has_allowing_state(rule: Rule, known: Attributes) -> Bool {
   claim result == may_be_allowed(rule, known)
 
-  for state in 1..rule.state_count + 1 {
-    if rule.ruling_out.has(state) { continue }
-    attribute = known.get(rule.controller) else return true
-    if attribute.terms.any(term => admits(term, state)) { return true }
-  }
-
-  false
-}
-
-fn admits(term: Term, state: Int) -> Bool {
-  match term.value {
-    :state(named) => named == state
-    :unknown | :variable => true
+  attribute = known.get(rule.controller) else return rule.allows_some_state
+  attribute.terms.any(term => match term.value {
+    :state(state) => rule.allows(state)
+    :unknown | :variable => rule.allows_some_state
     :inapplicable | :measure(_) => false
-  }
+  })
 }
 
 pub data Selection {

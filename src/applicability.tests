@@ -11,7 +11,7 @@ fn omitted_by(rules: [Rule], known: [Attribute]) -> Text {
 }
 
 fn rule(controller: Int, states: [Int], dependent: Int) -> Rule {
-  Rule { controller, state_count: 3, ruling_out: Set.of(states), dependent }
+  Rule.new(controller, 3, Set.of(states), dependent)
 }
 
 test "one state that allows a character is enough to keep it" {

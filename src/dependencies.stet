@@ -109,7 +109,7 @@ fn rules_of(settings: [Setting], list: [Character]) -> List<Rule> {
         and character.kind is :multistate(names)
         and rule.state_count == names.size
         and every state in 1..=names.size {
-          rule.ruling_out.has(state) == rules_out(settings, rule.controller, state, rule.dependent)
+          rule.allows(state) == not rules_out(settings, rule.controller, state, rule.dependent)
         }
     }
   }
@@ -119,12 +119,7 @@ fn rules_of(settings: [Setting], list: [Character]) -> List<Rule> {
   var rules = List<Rule>()
   for (controller, dependent), pair in pairs {
     :multistate(names) = list[controller - 1].kind else panic("a controller has states")
-    rules.push(Rule {
-      controller,
-      state_count: names.size,
-      ruling_out: pair.states_ruling_out(names.size),
-      dependent,
-    })
+    rules.push(Rule.new(controller, names.size, pair.states_ruling_out(names.size), dependent))
   }
 
   rules.sorted_by(rule => ranks[rule.controller - 1])

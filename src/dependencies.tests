@@ -58,6 +58,8 @@ test "rules are refused if and only if they go in a circle, at a line that's par
 
 test "a setting's lists and ranges are read whole" {
   rules = rules_in("*DEP CHA 1,1-3:2 *INA CHA 1,1/3:3-4 *APP CHA 1,1/2-2:3:4 1,3:2")
-  expect rules.map(rule => "{rule.dependent}: {rule.ruling_out.keys().sorted()}").sorted()
+  expect rules
+      .map(rule => "{rule.dependent}: {[1, 2, 3].filter(state => not rule.allows(state))}")
+      .sorted()
     == ["2: [1, 2, 3]", "3: [1, 3]", "4: [1, 3]"]
 }
