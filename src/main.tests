@@ -591,3 +591,25 @@ test "a remark after a text is in parentheses" with scenarios {
     """
   expect run_data(lines) == CommandResult { stdout }
 }
+
+test "a feature that begins with a symbol gets no capital" with scenarios {
+  lines = [
+    "*CHARACTER TYPES 1,IN",
+    "*CHARACTER LIST",
+    "#1. n =/",
+    "#2. n-alkanes/ 1. present/",
+    "#3. α,β-unsaturated lactones/ 1. present/",
+    "#4. ω-3/ω-6 ratio/ 1. high/",
+    "#5. α/β-amyrin/ 1. absent/",
+    "#6. x=7 race/ 1. known/",
+    "#7. a fringe/ 1. present/",
+    "#8. co-pigments/ 1. absent/",
+    "#9. άνθη/ 1. λευκά/",
+    "#10. pH/ 1. low/",
+    "*ITEM DESCRIPTIONS",
+    "# A/ 1,14 2,1 3,1 4,1 5,1 6,1 7,1 8,1 9,1 10,1",
+  ]
+  stdout = "A\n  n = 14. n-alkanes present. α,β-unsaturated lactones present. ω-3/ω-6 ratio high. "
+    + "α/β-amyrin absent. x=7 race known. A fringe present. Co-pigments absent. Άνθη λευκά. pH low.\n"
+  expect run_data(lines) == CommandResult { stdout }
+}
