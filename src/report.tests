@@ -376,3 +376,32 @@ test "remarks leave any value as it was, and each follows it in parentheses" (
     expect outcome(plants, "#A/ {value}{coded}") == "{alone}{printed}."
   }
 }
+
+// What may follow a feature's first letter, and whether that shows the letter to be a symbol.
+table Sequel    | code: Str      | printed: Str | is_symbol: Bool {
+  hyphen        | "-3-ol"        | "-3-ol"      | true
+  greek_hyphen  | "-3/ω-6"       | "-3/ω-6"     | true
+  typeset       | `\u8208?ω`     | "\u{2010}ω"  | true
+  unbroken      | `\u8209?ω`     | "\u{2011}ω"  | true
+  comma         | ",β-ol"        | ",β-ol"      | true
+  slash         | "/β ratio"     | "/β ratio"   | true
+  equals        | "=ω"           | "=ω"         | true
+  spaced_equals | "\n  = ω"      | " = ω"       | true
+  italic        | `\i0{}-ω`      | "-ω"         | true
+  commented     | " <haploid> =" | " ="         | true
+  comment_comma | " <or m>,β"    | ",β"         | true
+  word          | "ω"            | "ω"          | false
+  later_hyphen  | "ω-ol"         | "ω-ol"       | false
+  later_comma   | "ω, or/and"    | "ω, or/and"  | false
+  later_equals  | "ω = 2"        | "ω = 2"      | false
+  period        | ".ω."          | ".ω."        | false
+}
+
+test "any letter keeps its case just where it's a symbol, in any sentence" {
+  (small, capital) =
+    each(("n", "N"), ("é", "É"), ("x\u{304}", "X\u{304}"), ("α", "Α"), ("ж", "Ж"), ("N", "N"))
+  sequel = each(Sequel.all)
+  list = "*CHA LIS #1. a - b/ 1. c/ #2. {small}{sequel.code}/ 1. d/"
+  sentence = "{if sequel.is_symbol { small } else { capital }}{sequel.printed} d."
+  expect outcome(list, "#A/ 2,1 #B/ 1,1 2,1") == "A: {sentence}\nB: A - b c. {sentence}"
+}
