@@ -41,7 +41,8 @@ None.
   named, after the warnings. Any mistake in the data is reported in place of that.
 - Directives that leave no taxon are reported at the last `*EXCLUDE ITEMS` that lists something. The
   warnings come before that error, and before any mistake in `*INCLUDE ITEMS` or `*EXCLUDE ITEMS`.
-- A sentence begins with a capital, unless that would change a word such as "pH" or "β-carotene".
+- Only the feature decides its capital, so `x` gets one even if its state is `= 7`. A letter's accents
+  are part of it, as in "x̄ =", and U+2010 and U+2011 are hyphens too.
 - An item's comments are printed in parentheses, and so are comments nested in any printed comment.
   A comment in a taxon's name is taken for its author, and printed without them.
 - A text is its character's first comment that isn't blank, and any later one is a remark. With `U`,

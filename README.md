@@ -71,6 +71,12 @@ that's unknown, variable or not coded may have any state. One that doesn't apply
 dependents are omitted too. A variant doesn't inherit a lone `-` for a character that's ruled out in
 its main item.
 
+A sentence begins with its feature, which gets a capital unless that could change a symbol. It gets
+none if, as it's printed, its first letter is followed at once by a hyphen, a comma or a slash, or by
+`=` with or without a space: "n-alkanes", "α,β-unsaturated", "n =". Nor does a word such as "pH", or one
+that begins with its only Greek letter. This goes by spelling alone, so "v-shaped mark" stays small
+too, while "n value" and "n (haploid) =" get a capital.
+
 Most slips that are still valid DELTA get no warning. Without its first slash, `1. red 2. blue/` is
 one state. Declare `*NUMBERS OF STATES` to catch a missing slash between states.
 
@@ -197,7 +203,7 @@ hangs.
     item in, and that inheriting comes before implicit values;
   - that a `-` for what's ruled out anyway changes no description of a taxon or its variants;
   - that a paragraph has no extra states or numbers, and the rest of its wording, including features
-    and "or", "and" and "to";
+    and "or", "and" and "to", and which features get a capital;
   - a warning's wording, including which character it says was omitted and which ruled it out;
   - the wrapping and printing of every paragraph and warning.
 

@@ -106,15 +106,24 @@ fn write_words(edit out: Draft, words: Text) {
 }
 
 // A word such as "pH" or "mRNA" stays as it is. So does "β-carotene", since a capital beta would be
-// read as a B.
+// read as a B, and "n =", since N is another quantity.
 fn capitalized(text: Str) -> Text {
   var rest = text
   first = rest.next_char() else return ""
   rest_of_word = rest.cut(' ').0.char_list()
   capital = unicode.title_char(first)
   is_symbol = is_greek(capital) and not rest_of_word.any(is_greek)
-  if is_symbol or rest_of_word.any(c => unicode.is_upper(c)) { return text }
+  if is_symbol or is_set_off(text) or rest_of_word.any(c => unicode.is_upper(c)) { return text }
   "{capital}{rest}"
+}
+
+// What shows that the letter before it is a symbol. The second and third are typeset hyphens.
+const after_symbol = ["-", "\u{2010}", "\u{2011}", ",", "/", "=", " ="]
+
+// Whether the first letter, with any accents, stands by itself as in "n-alkanes" or "n =".
+fn is_set_off(text: Str) -> Bool {
+  rest = text[unicode.first_graphemes(text, 1).size..]
+  after_symbol.any(punctuation => rest.starts_with(punctuation))
 }
 
 fn is_greek(c: Char) -> Bool { unicode.script(c) is :greek }
