@@ -613,3 +613,24 @@ test "a feature that begins with a symbol gets no capital" with scenarios {
     + "α/β-amyrin absent. x=7 race known. A fringe present. Co-pigments absent. Άνθη λευκά. pH low.\n"
   expect run_data(lines) == CommandResult { stdout }
 }
+
+test "a comment that's left out leaves no stray space" with scenarios {
+  lines = [
+    "*ITEM SUBHEADINGS #1. Form <adult>./ #2. Leaves <cauline>:/",
+    "*CHARACTER LIST",
+    "#1. wings/ 1. short <when seen>./",
+    "#2. blades <adult>: hairs/ 1. dense/",
+    "#3. hairs (<mostly> simple)/ 1. about <at least>.5 mm long/",
+    "#4. feuilles <adultes> : poils/ 1. denses/",
+    "*ITEM DESCRIPTIONS",
+    "# A/ 1,1 2,1 3,1 4,1",
+  ]
+  stdout = """
+    A
+      Form. Wings short.
+
+      Leaves: Blades: hairs dense. Hairs (simple) about .5 mm long. Feuilles : poils denses.
+
+    """
+  expect run_data(lines) == CommandResult { stdout }
+}
