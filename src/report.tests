@@ -405,3 +405,43 @@ test "any letter keeps its case just where it's a symbol, in any sentence" {
   sentence = "{if sequel.is_symbol { small } else { capital }}{sequel.printed} d."
   expect outcome(list, "#A/ 2,1 #B/ 1,1 2,1") == "A: {sentence}\nB: A - b c. {sentence}"
 }
+
+// The `@` stands for comments that are left out.
+table Wording     | code: Str    | printed: Str {
+  period          | "a @. b"     | "a. b"
+  colon           | "a\n@: b"    | "a: b"
+  ratio           | "1 @:5"      | "1:5"
+  exclamation     | "a  @! b"    | "a! b"
+  question        | "a @? b"     | "a? b"
+  comma           | "a @, b"     | "a, b"
+  semicolon       | "a @; b"     | "a; b"
+  closing         | "(a @) b"    | "(a) b"
+  opening         | "a (@ b)"    | "a (b)"
+  opening_line    | "a (@\n b)"  | "a (b)"
+  tight           | "a (@b c)"   | "a (b c)"
+  fraction        | "a @.5 b"    | "a .5 b"
+  opened_fraction | "a (@ .5)"   | "a (.5)"
+  set_off         | "a @ : b ."  | "a : b ."
+  set_off_opening | "a ( @ b)"   | "a ( b)"
+  no_comment_near | "a ! ( b @c" | "a ! ( b c"
+  word            | "a @ b"      | "a b"
+  dash            | "a @-b"      | "a -b"
+}
+
+test "wherever comments are left out, just the spaces that belong there remain" {
+  wording = each(Wording.all)
+  (worded, blank) = each(
+    ("<x>", "<>"),
+    ("<x.><(y>", "<><\n>"),
+    ("<x <y>>\n<>", "< > <>"),
+    (`\i{}<x>\i0{}`, `\b{}<\b0{}>`),
+  )
+
+  // A name and a text's feature print their comments, so only blank ones are left out there.
+  (phrase, name) = (wording.code.replace("@", worded), wording.code.replace("@", blank))
+  list = "*CHA TYP 2,RN 3,TE *ITE SUB #1. H {phrase} h/ *CHA LIS #1. F {phrase}/ 1. {phrase} s/ "
+    + "#2. N/ {phrase} u/ #3. T {name}/"
+  words = wording.printed
+  expect outcome(list, "# {name}/ 1,1 2,7 3<t>")
+    == "{words}: H {words} h. F {words} {words} s. N 7 {words} u. T {words}: t."
+}
