@@ -1,7 +1,11 @@
 # Notes
 
 ## Open questions about the spec
-None.
+- **Should a second comment in a taxon's name be a remark, as it is after a text?** It isn't, so
+  `# Poa <L.> <not checked>/` is "Poa L. not checked". The comments of a feature or a state that has
+  nothing else are joined in the same way.
+- **Should a comment that's printed lose its space after a `(` too?** It keeps it, so with `U`,
+  `hairs (<mostly> simple)` gives "Hairs ( (mostly) simple) unknown".
 
 ## Rules that must always hold
 1. Nothing that I write inside a comment is read as data, or warned of as lost data, however deeply
@@ -50,6 +54,8 @@ None.
 - A feature's comment is left out, unless the sentence would be unclear without it: for text, `V`,
   `U`, `-`, or a number whose unit is one word or none. A state's or a unit's comment is left out.
   A feature or a state that's only a comment is printed as that comment.
+- A blank comment is left out everywhere, and leaves no stray space either. `(<about> .5)` gives
+  "(.5)". The space between a feature and its state, or a number and its unit, always stays.
 - A character that isn't coded isn't mentioned. One that's coded with only a comment is unknown,
   unless it's text or has an implicit value for that case.
 - A range includes the states in between for unordered characters too.

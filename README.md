@@ -77,6 +77,11 @@ none if, as it's printed, its first letter is followed at once by a hyphen, a co
 that begins with its only Greek letter. This goes by spelling alone, so "v-shaped mark" stays small
 too, while "n value" and "n (haploid) =" get a capital.
 
+A comment that's left out leaves no space before a `,`, `;`, `)`, `.`, `:`, `!` or `?` that follows it at
+once, or after a `(` that it follows at once. So `hairs (<mostly> simple) <adult>:` gives "Hairs
+(simple):". A period before a digit keeps its space, as in "about .5 mm", and so does punctuation that
+you set off from the comment with a space.
+
 Most slips that are still valid DELTA get no warning. Without its first slash, `1. red 2. blue/` is
 one state. Declare `*NUMBERS OF STATES` to catch a missing slash between states.
 
@@ -203,7 +208,7 @@ hangs.
     item in, and that inheriting comes before implicit values;
   - that a `-` for what's ruled out anyway changes no description of a taxon or its variants;
   - that a paragraph has no extra states or numbers, and the rest of its wording, including features
-    and "or", "and" and "to", and which features get a capital;
+    and "or", "and" and "to", which features get a capital, and the spaces around punctuation;
   - a warning's wording, including which character it says was omitted and which ruled it out;
   - the wrapping and printing of every paragraph and warning.
 

@@ -236,19 +236,20 @@ pub type Comments =
 
 // Returns the words on one line, without any character that a terminal would act on.
 pub fn Span.prose(self, style: Comments) -> Text {
-  var rest = self, prose = "", has_comment = false
+  var rest = self, prose = "", has_comment = false, was_left_out = false
   loop {
     plain = rest.eat_bytes(rest.masked().find_or_end('<'))
     words = @source.masked.unmasked(plain.start, plain.end)
 
-    // Dropping the comment from "leaves <shape>, when dry" mustn't leave a space before the comma.
-    if plain.peek() is some(',' | ';' | ')') { prose.truncate(prose.trim_end().size) }
-    prose.add(words)
+    // Leaving a comment out of "leaves <shape>, dry" or "(<mostly> dry)" mustn't leave its space.
+    if begins_with_closing_punctuation(words) { prose.truncate(prose.trim_end().size) }
+    prose.add(if was_left_out and prose.ends_with("(") { words.trim_start() } else { words })
 
     size = rest.masked().find('>') else break
     comment = rest.eat_bytes(size + 1)
     padded = @source.masked.parenthesized(comment.start + 1, comment.end - 1)
     inside = padded.trim()
+    was_left_out = inside.is_empty() or style is :omitted
     if inside.is_empty() { continue }
     match style {
       :omitted => {}
@@ -261,4 +262,13 @@ pub fn Span.prose(self, style: Comments) -> Text {
   }
 
   printf.replace_control_chars(prose.words().list().join(" "))
+}
+
+// Whether these words begin with punctuation that has no space before it, unlike the point of ".5".
+fn begins_with_closing_punctuation(words: Str) -> Bool {
+  match words.bytes[..] {
+    ['.', '0'..='9', ..] => false
+    [',' | ';' | ')' | '.' | ':' | '!' | '?', ..] => true
+    else => false
+  }
 }
