@@ -92,7 +92,6 @@ pub proof fn styles_change_nothing(before: [u8], style: [u8], after: [u8]) {
   // With the style or without it, no mark reaches past `before`, so it's cleaned by itself.
   cleaned_apart(before, after)
   cleaned_apart(before, style + after)
-  prove (style + after)[..style.size] == style and (style + after)[style.size..] == after
   prove mark_size(style + after) == style.size and leading_code(style + after) is none
 }
 

@@ -86,8 +86,8 @@ proof fn mark_has_no_bracket(text: [u8]) {
   claim every end in 0..=role(text).size { depth(role(text)[..end]) == 0 }
 }
 
-// A byte of the syntax is as deep in comments as it was in the written text, and is filler only if
-// it was cleaned so or is a sign.
+// A byte of the syntax is the cleaned one unless it's a sign, and is as deep in comments as it was
+// in the written text.
 pub proof fn same_comments(text: [u8], at: Int) {
   decreases text.size
   require 0 <= at < cleaned(text).size
@@ -125,11 +125,7 @@ proof fn closes_no_more_apart(head: [u8], rest: [u8], open: Int) {
   claim closes_no_more(head + rest, open)
     == (closes_no_more(head, open) and closes_no_more(rest, open + depth(head)))
 
-  prove every end in 0..=head.size { (head + rest)[..end] == head[..end] }
   prove every end in 0..=rest.size { (head + rest)[..head.size + end] == head + rest[..end] }
-  prove every end in head.size..=head.size + rest.size {
-    (head + rest)[..end] == head + rest[..end - head.size]
-  }
 }
 
 // The syntax's brackets pair up just when the written ones do.
@@ -147,6 +143,8 @@ pub proof fn same_balance(text: [u8], open: Int) {
     prove depth(head) == depth(text[..size])
     prove closes_no_more(head, open) == closes_no_more(text[..size], open)
     same_balance(text[size..], open + depth(head))
+
+    // Both texts are judged as a first piece and a rest, and those agree one by one.
     closes_no_more_apart(head, syntax_of(text[size..]), open)
     closes_no_more_apart(text[..size], text[size..], open)
   }
