@@ -78,3 +78,18 @@ awk 'BEGIN {
 "$PROGRAM" --width 0 long > out
 test "$(tr -cd '\\' < out | wc -c)" -eq 1000000
 grep -q 'u1 ö\.$' out
+
+# A feature with 200,000 comments to leave out, and a text with as many remarks. Each remark has two
+# signs, and a bracket that looks like one.
+awk 'BEGIN {
+  printf "*CHARACTER TYPES 2,TE *CHARACTER LIST #1. n-x"
+  for (i = 0; i < 200000; i++) printf " (<a> b <c>:)"
+  print "/ 1. red/ #2. notes/ *ITEM DESCRIPTIONS # Signed/ 1,1 2<text>"
+  for (i = 0; i < 200000; i++) print "<\\u62?\\u62?<a >5>"
+}' > signs
+"$PROGRAM" --width 0 signs > out 2> err
+grep -q '^  n-x (b:) .* red\. Notes: text (' out
+test "$(grep -o -F '(b:)' out | wc -l)" -eq 200000
+test "$(grep -o -F '(>>(a )5)' out | wc -l)" -eq 200000
+test "$(grep -c 'closes a comment' err)" = 200000
+grep -q '^signs:200001: warning' err
