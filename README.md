@@ -72,23 +72,23 @@ dependents are omitted too. A variant doesn't inherit a lone `-` for a character
 its main item.
 
 A sentence begins with its feature, which gets a capital unless that could change a symbol. It gets
-none if, as it's printed, its first letter is followed at once by a hyphen, a comma or a slash, or by
-`=` with or without a space: "n-alkanes", "α,β-unsaturated", "n =". Nor does a word such as "pH", or one
-that begins with its only Greek letter. This goes by spelling alone, so "v-shaped mark" stays small
-too, while "n value" and "n (haploid) =" get a capital.
+none if, as it's printed, its first letter is followed at once by a hyphen, a comma or a slash, or
+by `=` with or without a space: "n-alkanes", "α,β-unsaturated", "n =". Nor does a word such as "pH",
+or one that begins with its only Greek letter. This goes by spelling alone, so "v-shaped mark" stays
+small too, while "n value" and "n (haploid) =" get a capital.
 
-A comment that's left out leaves no space before a `,`, `;`, `)`, `.`, `:`, `!` or `?` that follows it at
-once, or after a `(` that it follows at once. So `hairs (<mostly> simple) <adult>:` gives "Hairs
-(simple):". A period before a digit keeps its space, as in "about .5 mm", and so does punctuation that
-you set off from the comment with a space.
+A comment that's left out leaves no space before a `,`, `;`, `)`, `.`, `:`, `!` or `?` that follows
+it at once, or after a `(` that it follows at once. So `hairs (<mostly> simple) <adult>:` gives
+"Hairs (simple):". A period before a digit keeps its space, as in "about .5 mm", and so does
+punctuation that you set off from the comment with a space.
 
 Most slips that are still valid DELTA get no warning. Without its first slash, `1. red 2. blue/` is
 one state. Declare `*NUMBERS OF STATES` to catch a missing slash between states.
 
-A typed `<` or `>` is always a bracket. So `1. < 5 mm/ 2. > 5 mm/` is the one state "5 mm", since the
-rest is a comment. Write `\u60?` and `\u62?` for the signs. A typed `>` gets a warning if it has a blank
-or a line end before it, and after it a digit, or one space and a digit. That's so at any depth and in
-any directive, even if you did mean a bracket, as in `1,1<rarely > 2,1`.
+A typed `<` or `>` is always a bracket. So `1. < 5 mm/ 2. > 5 mm/` is the one state "5 mm", since
+the rest is a comment. Write `\u60?` and `\u62?` for the signs. A typed `>` gets a warning if it has
+a blank or a line end before it, and after it a digit, or one space and a digit. That's so at any
+depth and in any directive, even if you did mean a bracket, as in `1,1<rarely > 2,1`.
 
 The warning doesn't catch a `>` with no blank before it (`length>8`, `(>8`), or one that's followed by
 anything else (`>half`, `>=8`, `>.5`, `> -2`, two spaces or a line end). The data between such a `>`
