@@ -1,30 +1,25 @@
 // Puts a comment at each place in a data set, and expects its words to change nothing else.
-import ./damage { every_part }
-import ./mistakes { line_end_count }
-import ./report { File }
-import ./signs { closes_comment }
+import ./helpers { closes_comment, describe_file, every_part, line_end_count, report_lines }
+import ./report
 import ./source { Problem }
 
 // Returns the descriptions and the warnings, or else the error, less what's in square brackets. The
 // warning about a comment's own bracket is left to signs.tests.
-fn outcome(contents: [u8]) -> List<Text> {
-  found = report.describe([File { name: "f", contents }]) catch e {
+fn lines_around_comment(contents: [u8]) -> List<Text> {
+  var found = describe_file(contents) catch e {
     return match e {
       Problem(problem) | report.UnmetChoice { problem, .. } => [
-        without_marked("error {problem.place.line}: {problem.message}"),
+        without_bracketed("error {problem.place.line}: {problem.message}"),
       ]
       report.Missing(missing) => [missing.message]
     }
   }
 
-  warnings = found.warnings.filter(warning => warning.message != closes_comment)
-  lines = found.descriptions.map(
-    description => "{description.name}: {description.paragraphs.join(" ¶ ")}"
-  ) + warnings.map(warning => "{warning.place.line}: {warning.message}")
-  lines.map(line => without_marked(line))
+  found.warnings.retain(warning => warning.message != closes_comment)
+  report_lines(found).map(line => without_bracketed(line))
 }
 
-fn without_marked(line: Str) -> Text {
+fn without_bracketed(line: Str) -> Text {
   line.split('[').map(part => "{part.cut(']').1 else part}").join("[")
 }
 
@@ -49,7 +44,8 @@ fn expect_ignored(words: Str) {
   plain = "<[ {"\n".repeat(line_end_count(inside))} ]>"
   for at in 0..=every_part.size {
     (before, after) = (every_part.bytes[..at], every_part.bytes[at..])
-    expect outcome(concat([before, busy, after])) == outcome(concat([before, plain, after]))
+    expect lines_around_comment(concat([before, busy, after]))
+      == lines_around_comment(concat([before, plain, after]))
   }
 }
 

@@ -1,5 +1,6 @@
 // Interrupts a data set with a directive that's ignored, and so takes in the lines that follow it.
-import ./report { File, Report }
+import ./helpers { describe_file }
+import ./report { Report }
 import ./source { Problem }
 
 // Each line can be the only thing that an interruption takes, since a directive follows each kind.
@@ -36,7 +37,7 @@ const lines = [
 
 fn report_with(interruption: Str, before_line: Int) -> Report {
   text = "{lines[..before_line].join("\n")}\n{interruption} {lines[before_line..].join("\n")}"
-  report.describe([File { name: "f", contents: text.into_bytes() }])
+  describe_file(text)
 }
 
 test "a line that an ignored directive takes in gets a warning or an error, and no other does" {

@@ -1,7 +1,6 @@
 // Puts generated directives among the items, and expects each taxon to be described or warned of.
-import ./mistakes { line_end_count }
-import ./report { File }
-import ./signs { closes_comment }
+import ./helpers { closes_comment, describe_file, file_of, line_end_count }
+import ./report
 import ./source { Place, Problem }
 
 // The count is the number that the directive is known to take.
@@ -100,8 +99,7 @@ fn Expected.add_read_item(edit self, item: Item) {
   if item is :variant and @is_main_lost {
     var refused = copy self
     place = Place { file: "f", line: refused.write_item(item).0 }
-    files = [File { name: "f", contents: refused.text.bytes }]
-    expect refusal_place(files) == place
+    expect refusal_place(refused.text) == place
     @add_read_item(:plain)
   }
 
@@ -109,8 +107,8 @@ fn Expected.add_read_item(edit self, item: Item) {
   if @write_item(item) is (_, some(name)) { @described.push(name) }
 }
 
-fn refusal_place(files: [File]) -> Place? {
-  _ = report.describe(files) catch Problem(problem) { return problem.place }
+fn refusal_place(text: Str) -> Place? {
+  _ = describe_file(text) catch Problem(problem) { return problem.place }
   none
 }
 
@@ -128,7 +126,7 @@ test "every taxon is described, or has one warning at its line" (
     for interruption in stretch.interruptions { expected.interrupt(interruption) }
   }
 
-  found = report.describe([File { name: "f", contents: expected.text.bytes }])
+  found = describe_file(expected.text)
   expect found.descriptions.map(description => description.name) == expected.described
   expect found.warnings.map(warning => "{warning.place.line}: {warning.message}")
     == expected.bracket_warnings + expected.warnings
@@ -143,7 +141,7 @@ test "a variant is refused if a directive took in its main item" {
     *ITEM DESCRIPTIONS
     #+ Poa annua (alpine)/
     """
-  expect report.describe([File { name: "f", contents: text.bytes }]) fails Problem {
+  expect describe_file(text) fails Problem {
     place: Place { file: "f", line: 6 },
     message: "the variant Poa annua (alpine) has no main item, since the one at f:4 is part of a directive that isn't read",
   }
@@ -164,8 +162,8 @@ table Between  | code: Str                               | is_lost: Bool? {
 test "a variant is refused just when the last main item is lost, in whatever file" {
   between = [each(Between.all), each(Between.all), each(Between.all)]
   text = "*CHA LIS #1. wings/ 1. absent/ *ITE DES # A/ {between.map(it => it.code).join(" ")}"
-  var files = text.split('|').map(part => File { name: "f", contents: part.bytes })
-  files.push(File { name: "last", contents: "*ITE DES\n#+ V/".bytes })
+  var files = text.split('|').map(part => file_of("f", part))
+  files.push(file_of("last", "*ITE DES\n#+ V/"))
   if between.filter_map(it => it.is_lost).last() == true {
     expect report.describe(files) fails Problem { place: Place { file: "last", line: 2 }, .. }
   } else {

@@ -1,6 +1,6 @@
 // These tests run the real main on a simulated machine.
 import server/scenarios { CommandResult, run_command, start_command }
-import ./signs { closes_comment }
+import ./helpers { closes_comment }
 
 fn with_tool(scene: fn()) {
   chars = "*CHARACTER LIST\n#1. wings/ 1. present/ 2. absent/\n#2. wings/ 1. red/ 2. blue/\n"

@@ -1,4 +1,5 @@
 // Plants each kind of mistake in a sound data set, and expects its file and line in any layout.
+import ./helpers { line_end_count }
 import ./report { File }
 import ./source { Place, Problem }
 
@@ -107,8 +108,6 @@ fn Layout.fill(self, template: Str) -> Text {
 
   text
 }
-
-pub fn line_end_count(text: Str) -> Int { text.count("\n") + text.count("\r") - text.count("\r\n") }
 
 // Returns the files with the mistake in them, and the place of its `^`.
 fn planted(mistake: Mistake, layout: Layout) -> (List<File>, Place) {

@@ -1,3 +1,5 @@
+import ./helpers { outcome }
+
 const plants = """
   *CHARACTER TYPES 3,RN 4,IN 5,TE 7,RN
   *CHARACTER LIST
@@ -9,19 +11,6 @@ const plants = """
   #6. <écologie>/ 1. wild/ 2. grown/
   #7. pH of sap/
   """
-
-// Returns a line for each taxon and then for each warning, or else the error.
-fn outcome(list: Str, items_text: Str) -> Text {
-  files = [
-    File { name: "list", contents: list.bytes },
-    File { name: "items", contents: concat(["*ITE DES ", items_text]) },
-  ]
-  report = describe(files) catch Problem(problem) { return "error: {problem.message}" }
-  lines = report.descriptions.map(
-    description => "{description.name}: {description.paragraphs.join(" ¶ ")}"
-  )
-  (lines + report.warnings.map(warning => "{warning.place.line}: {warning.message}")).join("\n")
-}
 
 test "alternatives, combinations and ranges" {
   expect outcome(plants, "#A/ 1,1/3") == "A: Petals white or red."

@@ -1,11 +1,7 @@
 // Closes comments in every way and place, and expects a warning just where '>' may mean "more
 // than".
-import ./mistakes { line_end_count }
-import ./report { File }
+import ./helpers { closes_comment, describe_file, line_end_count }
 import ./source { Place }
-
-pub const closes_comment =
-  `this '>' closes a comment; if you meant the sign for 'more than', write \u62?`
 
 // What may come before a '>'.
 table Before | code: Str | is_blank: Bool {
@@ -63,7 +59,7 @@ test "a typed > is warned of just when it stands before a number, at any depth a
     }
   }
 
-  found = report.describe([File { name: "f", contents: text.bytes }]).warnings
+  found = describe_file(text).warnings
   expect found.filter(it => it.message == closes_comment).map(it => it.place)
     == lines.map(line => Place { file: "f", line })
 }

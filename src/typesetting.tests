@@ -1,6 +1,5 @@
 // Writes a text as an editor might save it, and expects its marks to change no answer.
-import ./damage { every_part }
-import ./report { File }
+import ./helpers { describe_file, every_part }
 
 // How one character is saved.
 pub table Setting | style: Str | is_coded: Bool {
@@ -35,11 +34,11 @@ pub fn Editor.save(self, text: Str) -> Text {
 }
 
 // Returns the whole report, or else the error.
-fn outcome(text: Str) -> Text {
-  "{report.describe([File { name: "f", contents: text.bytes }])}" catch e { "{e}" }
+fn whole_answer(text: Str) -> Text {
+  "{describe_file(text)}" catch e { "{e}" }
 }
 
-expect outcome("\n>").contains("line: 2") and outcome("\n>").contains("close a comment")
+expect whole_answer("\n>").contains("line: 2") and whole_answer("\n>").contains("close a comment")
 
 // It has each kind of warning, and backslashes that aren't marks.
 const warned_of = every_part.replace("*INC ITE 1-2", "")
@@ -47,14 +46,14 @@ const warned_of = every_part.replace("*INC ITE 1-2", "")
 
 test "italics or bold at any place change no description or warning" {
   style = each(`\i{}`, `\i0{}`, `\b{}`, `\b0{}`)
-  expected = outcome(warned_of)
+  expected = whole_answer(warned_of)
   for warning in ["isn't supported", "the taxon D is", "'2' is part of", "omitted character 2"] {
     expect expected.contains(warning)
   }
 
   for at in 0..=warned_of.size {
     if not warned_of.is_boundary(at) { continue }
-    expect outcome(warned_of[..at] + style + warned_of[at..]) == expected
+    expect whole_answer(warned_of[..at] + style + warned_of[at..]) == expected
   }
 }
 
@@ -66,5 +65,5 @@ test "marks change no answer or error, even for damaged data" (
   chars = warned_of.char_list()
   cut = Int(start) % chars.size
   text = Text.from_chars(chars[..cut] + chars[min(cut + size % 8, chars.size)..])
-  expect outcome(editor.save(text)) == outcome(text)
+  expect whole_answer(editor.save(text)) == whole_answer(text)
 }
