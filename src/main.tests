@@ -1,74 +1,79 @@
 // These tests run the real main on a simulated machine.
 import server/scenarios { CommandResult, run_command, start_command }
-import ./helpers { closes_comment }
+import ./helpers { closes_comment, file_of }
+import ./report { File }
 
-fn with_tool(scene: fn()) {
-  chars = "*CHARACTER LIST\n#1. wings/ 1. present/ 2. absent/\n#2. wings/ 1. red/ 2. blue/\n"
-  items = "*ITEM DESCRIPTIONS\n# Fly/ 1,1 2,1/2\n# Flea/ 1,2\n"
-  scenarios.run(main, autostart: false, files: [("chars", chars), ("items", items)], scene)
+fn on_machine(files: [File], scene: fn()) {
+  disk = files.map(file => (file.name[..], file.contents[..]))
+  scenarios.run(main, autostart: false, files: disk, scene)
 }
+
+// Runs the command on a new machine that has these files. `input` is its standard input.
+pub fn run(arguments: Str, files: [File], input: Str = "") -> CommandResult {
+  var found = CommandResult {}
+  on_machine(files, () => { found = run_command(arguments, input: input) })
+  found
+}
+
+pub const flies: List<File> = [
+  file_of(
+    "chars",
+    "*CHARACTER LIST\n#1. wings/ 1. present/ 2. absent/\n#2. wings/ 1. red/ 2. blue/\n",
+  ),
+  file_of("items", "*ITEM DESCRIPTIONS\n# Fly/ 1,1 2,1/2\n# Flea/ 1,2\n"),
+]
 
 const described = "Fly\n  Wings present; red or blue.\n\nFlea\n  Wings absent.\n"
 
 test "files are read in any order" with scenarios {
-  with_tool(() => {
-    expect run_command("chars items") == CommandResult { stdout: described }
-    expect run_command("items chars") == CommandResult { stdout: described }
-    expect run_command("-w 20 items chars").stdout.contains("  Wings present; red\n  or blue.\n")
-  })
+  expect run("chars items", flies) == CommandResult { stdout: described }
+  expect run("items chars", flies) == CommandResult { stdout: described }
+  expect run("-w 20 items chars", flies).stdout.contains("  Wings present; red\n  or blue.\n")
 }
 
 test "a warning goes to standard error, and doesn't stop the run" with scenarios {
-  with_tool(() => {
-    expect run_command("chars items -", input: "\n*KEY STATES 1,1/2") == CommandResult {
-      stdout: described,
-      stderr: "-:2: warning: *KEY STATES isn't supported, so it's skipped\n",
-    }
-  })
+  expect run("chars items -", flies, input: "\n*KEY STATES 1,1/2") == CommandResult {
+    stdout: described,
+    stderr: "-:2: warning: *KEY STATES isn't supported, so it's skipped\n",
+  }
 }
 
 test "every warning is printed, each with its own file and line" with scenarios {
-  with_tool(() => {
-    input = "*DEP CHA 1,1:2 *ITE DES\n# Bee/ 1,1\n2,2"
-    reason = "omitted character 2 'wings', which is coded but is ruled out by character 1 'wings'"
-    expect run_command("chars items -", input: input) == CommandResult {
-      stdout: "Fly\n  Wings present.\n\nFlea\n  Wings absent.\n\nBee\n  Wings present.\n",
-      stderr: "items:2: warning: Fly: {reason}\n-:3: warning: Bee: {reason}\n",
-    }
-  })
+  input = "*DEP CHA 1,1:2 *ITE DES\n# Bee/ 1,1\n2,2"
+  reason = "omitted character 2 'wings', which is coded but is ruled out by character 1 'wings'"
+  expect run("chars items -", flies, input) == CommandResult {
+    stdout: "Fly\n  Wings present.\n\nFlea\n  Wings absent.\n\nBee\n  Wings present.\n",
+    stderr: "items:2: warning: Fly: {reason}\n-:3: warning: Bee: {reason}\n",
+  }
 }
 
 test "a mistake in the data prints no description" with scenarios {
-  with_tool(() => {
-    expect run_command("chars items -", input: "*ITEM DESCRIPTIONS\n# Bee/\n1,3") == CommandResult {
-      exit_code: 1,
-      stderr: "-:3: error: character 1: there's no state 3 (they go from 1 to 2)\n",
-    }
+  expect run("chars items -", flies, input: "*ITEM DESCRIPTIONS\n# Bee/\n1,3") == CommandResult {
+    exit_code: 1,
+    stderr: "-:3: error: character 1: there's no state 3 (they go from 1 to 2)\n",
+  }
 
-    expect run_command("items") == CommandResult {
-      exit_code: 1,
-      stderr: "delta: error: no file has a *CHARACTER LIST with a character in it\n",
-    }
+  expect run("items", flies) == CommandResult {
+    exit_code: 1,
+    stderr: "delta: error: no file has a *CHARACTER LIST with a character in it\n",
+  }
 
-    expect run_command("chars") == CommandResult {
-      exit_code: 1,
-      stderr: "delta: error: no file has *ITEM DESCRIPTIONS with a taxon in them\n",
-    }
-  })
+  expect run("chars", flies) == CommandResult {
+    exit_code: 1,
+    stderr: "delta: error: no file has *ITEM DESCRIPTIONS with a taxon in them\n",
+  }
 }
 
 test "a wrong command line exits with 2" with scenarios {
-  with_tool(() => {
-    expect run_command("x")
-      == CommandResult { exit_code: 2, stderr: "delta: \"x\": no such file or folder\n" }
-    expect run_command("").exit_code == 2
-    expect run_command("--width=-1 chars items").exit_code == 2
-    expect run_command("--help").stdout.contains("usage")
-  })
+  expect run("x", flies)
+    == CommandResult { exit_code: 2, stderr: "delta: \"x\": no such file or folder\n" }
+  expect run("", flies).exit_code == 2
+  expect run("--width=-1 chars items", flies).exit_code == 2
+  expect run("--help", flies).stdout.contains("usage")
 }
 
 test "a reader that goes away ends the tool with 141" with scenarios {
-  with_tool(() => {
+  on_machine(flies, () => {
     process = start_command("chars items")
     process.close_output()
     expect process.wait_for_exit(1m) == 141
@@ -76,15 +81,13 @@ test "a reader that goes away ends the tool with 141" with scenarios {
 }
 
 test "taxa are named when a directive takes in all of them" with scenarios {
-  with_tool(() => {
-    input = "*ITEM DESCRIPTIONS\n*COMMENT my taxa\n# Bee/ 1,1\n# Ant/ 1,2"
-    expect run_command("chars -", input: input) == CommandResult {
-      exit_code: 1,
-      stderr: "-:3: warning: the taxon Bee is part of a *COMMENT, so it isn't read\n"
-        + "-:4: warning: the taxon Ant is part of a *COMMENT, so it isn't read\n"
-        + "delta: error: no file has *ITEM DESCRIPTIONS with a taxon in them\n",
-    }
-  })
+  input = "*ITEM DESCRIPTIONS\n*COMMENT my taxa\n# Bee/ 1,1\n# Ant/ 1,2"
+  expect run("chars -", flies, input) == CommandResult {
+    exit_code: 1,
+    stderr: "-:3: warning: the taxon Bee is part of a *COMMENT, so it isn't read\n"
+      + "-:4: warning: the taxon Ant is part of a *COMMENT, so it isn't read\n"
+      + "delta: error: no file has *ITEM DESCRIPTIONS with a taxon in them\n",
+  }
 }
 
 test "the command prints each taxon or a warning at its line, however few are read" with scenarios {
@@ -97,14 +100,12 @@ test "the command prints each taxon or a warning at its line, however few are re
     input.add("\n# {name}/ 1,1")
   }
 
-  with_tool(() => {
-    found = run_command("chars -", input: input)
-    expect found.exit_code == if read_count == 0 { 1 } else { 0 }
-    for at, name in names {
-      expect found.stdout.contains(name) == (at < read_count)
-      expect found.stderr.contains("-:{at + 2}: warning: the taxon {name} ") == (at >= read_count)
-    }
-  })
+  found = run("chars -", flies, input)
+  expect found.exit_code == if read_count == 0 { 1 } else { 0 }
+  for at, name in names {
+    expect found.stdout.contains(name) == (at < read_count)
+    expect found.stderr.contains("-:{at + 2}: warning: the taxon {name} ") == (at >= read_count)
+  }
 }
 
 test "a mistake in choosing the items is an error at its line" with scenarios {
@@ -116,20 +117,16 @@ test "a mistake in choosing the items is an error at its line" with scenarios {
     ("*EXC ITE 1\n*EXC ITE 2\n*EXC ITE <1>", "*EXCLUDE ITEMS leaves no taxon to describe"),
     ("\n*EXC ITE 2\n*INC ITE 2", "*EXCLUDE ITEMS leaves no taxon to describe"),
   )
-  with_tool(() => {
-    expect run_command("chars - items", input: input)
-      == CommandResult { exit_code: 1, stderr: "-:2: error: {message}\n" }
-  })
+  expect run("chars - items", flies, input)
+    == CommandResult { exit_code: 1, stderr: "-:2: error: {message}\n" }
 }
 
 test "a taxon that's lost is named before the error that its number is missing" with scenarios {
-  with_tool(() => {
-    expect run_command("chars -", input: "*INC ITE 1\n*ITE DES *COMMENT # Bee/") == CommandResult {
-      exit_code: 1,
-      stderr: "-:2: warning: the taxon Bee is part of a *COMMENT, so it isn't read\n"
-        + "-:1: error: there's no taxon 1 (they go from 1 to 0)\n",
-    }
-  })
+  expect run("chars -", flies, input: "*INC ITE 1\n*ITE DES *COMMENT # Bee/") == CommandResult {
+    exit_code: 1,
+    stderr: "-:2: warning: the taxon Bee is part of a *COMMENT, so it isn't read\n"
+      + "-:1: error: there's no taxon 1 (they go from 1 to 0)\n",
+  }
 }
 
 const bees = "*ITE DES # Apis mellifera <L., 1758>/ # Apisoma/ # Apis/ # Bombus/ *EXC ITE 4"
@@ -143,33 +140,27 @@ test "--taxon matches whole words at the start of a printed name, and prints a t
     ("--taxon Apisoma --taxon 'Apis mellifera'", "Apis mellifera L., 1758|Apisoma"),
   )
   stdout = printed.split('|').map(name => "{name}\n  Nothing to describe.\n").join("\n")
-  with_tool(() => {
-    expect run_command("{options} chars -", input: bees) == CommandResult { stdout }
-  })
+  expect run("{options} chars -", flies, input: bees) == CommandResult { stdout }
 }
 
 test "a name that matches no chosen taxon exits with 2, and prints no description" with scenarios {
   name = each("Bombus", "apis", "Api", "Apis ", "mellifera", "")
-  with_tool(() => {
-    expect run_command("--taxon Apis --taxon '{name}' chars -", input: bees)
-      == CommandResult { exit_code: 2, stderr: "delta: error: no chosen taxon matches '{name}'\n" }
-  })
+  expect run("--taxon Apis --taxon '{name}' chars -", flies, input: bees)
+    == CommandResult { exit_code: 2, stderr: "delta: error: no chosen taxon matches '{name}'\n" }
 }
 
 test "each unmatched name follows the warnings, unless the data has a mistake" with scenarios {
   command = "--taxon Bee --taxon Ant chars items -"
-  with_tool(() => {
-    expect run_command(command, input: "*ITE DES *COMMENT # Bee/") == CommandResult {
-      exit_code: 2,
-      stderr: "-:1: warning: the taxon Bee is part of a *COMMENT, so it isn't read\n"
-        + "delta: error: no chosen taxon matches 'Bee'\n"
-        + "delta: error: no chosen taxon matches 'Ant'\n",
-    }
+  expect run(command, flies, input: "*ITE DES *COMMENT # Bee/") == CommandResult {
+    exit_code: 2,
+    stderr: "-:1: warning: the taxon Bee is part of a *COMMENT, so it isn't read\n"
+      + "delta: error: no chosen taxon matches 'Bee'\n"
+      + "delta: error: no chosen taxon matches 'Ant'\n",
+  }
 
-    for input in ["*EXC ITE 1-2", "*INC ITE 3", "*EXC CHA 3", "*ITE DES # Wasp/ 1,3"] {
-      expect run_command(command, input: input).exit_code == 1
-    }
-  })
+  for input in ["*EXC ITE 1-2", "*INC ITE 3", "*EXC CHA 3", "*ITE DES # Wasp/ 1,3"] {
+    expect run(command, flies, input).exit_code == 1
+  }
 }
 
 const grass_specs = """
@@ -197,14 +188,13 @@ const grass_items = """
   # Poacites/ 7<fossil>
   """
 
-fn with_grasses(flora: Str, scene: fn()) {
-  files: [(Str, [u8])] = [
-    ("specs", grass_specs),
-    ("chars", grass_chars),
-    ("items", grass_items),
-    ("flora", flora),
+pub fn grasses(flora: Str) -> List<File> {
+  [
+    file_of("specs", grass_specs),
+    file_of("chars", grass_chars),
+    file_of("items", grass_items),
+    file_of("flora", flora),
   ]
-  scenarios.run(main, autostart: false, files: files, scene)
 }
 
 const awns_warning = "items:3: warning: Poa annua L.: omitted character 6 'awns (position)', "
@@ -248,9 +238,8 @@ test "a flora has headed paragraphs, without the characters that it excludes" wi
       Habit. Culms herbaceous.
 
     """
-  with_grasses(flora, () => {
-    expect run_command("specs chars items flora") == CommandResult { stdout, stderr: awns_warning }
-  })
+  expect run("specs chars items flora", grasses(flora))
+    == CommandResult { stdout, stderr: awns_warning }
 }
 
 test "a heading waits for a later paragraph, and paragraphs are wrapped" with scenarios {
@@ -283,10 +272,8 @@ test "a heading waits for a later paragraph, and paragraphs are wrapped" with sc
       Other notes. Distribution: fossil.
 
     """
-  with_grasses(flora, () => {
-    expect run_command("--width 40 specs chars items flora")
-      == CommandResult { stdout, stderr: awns_warning }
-  })
+  expect run("--width 40 specs chars items flora", grasses(flora))
+    == CommandResult { stdout, stderr: awns_warning }
 }
 
 test "a taxon with nothing left gets no heading" with scenarios {
@@ -307,9 +294,8 @@ test "a taxon with nothing left gets no heading" with scenarios {
       Nothing to describe.
 
     """
-  with_grasses(flora, () => {
-    expect run_command("specs chars items flora") == CommandResult { stdout, stderr: awns_warning }
-  })
+  expect run("specs chars items flora", grasses(flora))
+    == CommandResult { stdout, stderr: awns_warning }
 }
 
 test "a variant that's chosen by name inherits from an excluded main item" with scenarios {
@@ -319,30 +305,22 @@ test "a variant that's chosen by name inherits from an excluded main item" with 
       Culms 2–8 cm high; herbaceous. Blades linear to lanceolate to ovate. Awns absent.
 
     """
-  with_grasses(flora, () => {
-    expect run_command("--width 0 --taxon Poa --taxon 'Poa annua' specs chars items flora")
-      == CommandResult { stdout }
-  })
+  expect run("--width 0 --taxon Poa --taxon 'Poa annua' specs chars items flora", grasses(flora))
+    == CommandResult { stdout }
 }
 
 test "--taxon can't bring back an excluded taxon" with scenarios {
   flora = "*EXCLUDE ITEMS 1"
-  with_grasses(flora, () => {
-    expect run_command("--taxon Poacites --taxon Agrostis specs chars items flora")
-      == CommandResult {
-        exit_code: 2,
-        stderr: "delta: error: no chosen taxon matches 'Agrostis'\n",
-      }
-  })
+  expect run("--taxon Poacites --taxon Agrostis specs chars items flora", grasses(flora))
+    == CommandResult { exit_code: 2, stderr: "delta: error: no chosen taxon matches 'Agrostis'\n" }
 }
 
 test "a number that's no item is an error at its own line" with scenarios {
-  with_grasses("*INCLUDE CHARACTERS 1-7\n*INCLUDE ITEMS 1\n  3-5\n", () => {
-    expect run_command("specs chars items flora") == CommandResult {
-      exit_code: 1,
-      stderr: "flora:3: error: there's no taxon 5 (they go from 1 to 4)\n",
-    }
-  })
+  flora = "*INCLUDE CHARACTERS 1-7\n*INCLUDE ITEMS 1\n  3-5\n"
+  expect run("specs chars items flora", grasses(flora)) == CommandResult {
+    exit_code: 1,
+    stderr: "flora:3: error: there's no taxon 5 (they go from 1 to 4)\n",
+  }
 }
 
 test "a taxon that's lost after a directive that's read is named" with scenarios {
@@ -353,14 +331,12 @@ test "a taxon that's lost after a directive that's read is named" with scenarios
     *PRINT WIDTH 70
     # Briza media/ 5,2
     """
-  with_grasses(flora, () => {
-    expect run_command("specs chars flora") == CommandResult {
-      stdout: "Poacites\n  Culms herbaceous. Distribution: fossil.\n",
-      stderr: "flora:4: warning: *PRINT WIDTH isn't supported, so it's skipped\n"
-        + "flora:4: warning: '70' is part of a *PRINT WIDTH, so it isn't read\n"
-        + "flora:5: warning: the taxon Briza media is part of a *PRINT WIDTH, so it isn't read\n",
-    }
-  })
+  expect run("specs chars flora", grasses(flora)) == CommandResult {
+    stdout: "Poacites\n  Culms herbaceous. Distribution: fossil.\n",
+    stderr: "flora:4: warning: *PRINT WIDTH isn't supported, so it's skipped\n"
+      + "flora:4: warning: '70' is part of a *PRINT WIDTH, so it isn't read\n"
+      + "flora:5: warning: the taxon Briza media is part of a *PRINT WIDTH, so it isn't read\n",
+  }
 }
 
 test "a variant of a lost main item prints no description" with scenarios {
@@ -372,13 +348,11 @@ test "a variant of a lost main item prints no description" with scenarios {
     *ITEM DESCRIPTIONS
     #+ Poa annua (alpine)/ 1,2-8
     """
-  with_grasses(flora, () => {
-    expect run_command("specs chars flora") == CommandResult {
-      exit_code: 1,
-      stderr: "flora:6: error: the variant Poa annua (alpine) has no main item, since the one at "
-        + "flora:4 is part of a directive that isn't read\n",
-    }
-  })
+  expect run("specs chars flora", grasses(flora)) == CommandResult {
+    exit_code: 1,
+    stderr: "flora:6: error: the variant Poa annua (alpine) has no main item, since the one at "
+      + "flora:4 is part of a directive that isn't read\n",
+  }
 }
 
 const marked_chars = `
@@ -399,26 +373,17 @@ const marked_items = [
   `# \i{}Iso\u235?tes\i0{} <L.>/ 1,1 3,2 4,1`,
 ].join("\n")
 
-// `input` has the lines of standard input.
-fn run_marked(command: Str, input: [Str] = []) -> CommandResult {
-  var found = CommandResult {}
-  files: [(Str, [u8])] = [("chars", marked_chars), ("items", marked_items)]
-  scenarios.run(main, autostart: false, files: files, () => {
-    found = run_command(command, input: input.join("\n"))
-  })
-
-  found
-}
+pub const marked: List<File> = [file_of("chars", marked_chars), file_of("items", marked_items)]
 
 test "--taxon and the description go by the cleaned words" with scenarios {
   stdout = "Poa annua L.\n  Leaves linear or ± ovate (rarely); 80–120.50 µm thick. Épillets awned. "
     + "Awns as in Avena. References: Björkman 1960, Symb. Bot.\n"
-  expect run_marked("--width 0 --taxon Poa chars items") == CommandResult { stdout }
+  expect run("--width 0 --taxon Poa chars items", marked) == CommandResult { stdout }
 }
 
 test "headings and warnings go by the cleaned words" with scenarios {
   flora = [`*ITEM SUBHEADINGS`, `#1. \b{}Foliage.\b0{}/`, `#3. \b{}Flowers\b0{}/`]
-  expect run_marked("--taxon Isoëtes chars items -", flora) == CommandResult {
+  expect run("--taxon Isoëtes chars items -", marked, flora.join("\n")) == CommandResult {
     stdout: "Isoëtes L.\n  Foliage. Leaves linear.\n\n  Flowers. Épillets awnless.\n",
     stderr: "items:3: warning: Isoëtes L.: omitted character 4 'awns', which is coded but is "
       + "ruled out by character 3 'épillets'\n",
@@ -435,7 +400,7 @@ test "wrapping goes by the cleaned words" with scenarios {
       Björkman 1960, Symb. Bot.
 
     """
-  expect run_marked("--width 30 --taxon 'Poa annua L.' chars items") == CommandResult { stdout }
+  expect run("--width 30 --taxon 'Poa annua L.' chars items", marked) == CommandResult { stdout }
 }
 
 test "what isn't a mark, or is left by cleaning, is printed with no warning" with scenarios {
@@ -449,7 +414,7 @@ test "what isn't a mark, or is left by cleaning, is printed with no warning" wit
     `# B/ 1<\u92?i{} j \\i{}i{} k \u0246? \u215?\b0{} l>`,
   ]
   stdout = "A\n  Notes: {others}.\n\nB\n  Notes: " + `\i{} j \i{} k ö × l.` + "\n"
-  expect run_marked("--width 0 -", input) == CommandResult { stdout }
+  expect run("--width 0 -", marked, input.join("\n")) == CommandResult { stdout }
 }
 
 test "marks may stand among the punctuation and the values" with scenarios {
@@ -461,17 +426,17 @@ test "marks may stand among the punctuation and the values" with scenarios {
     `# \i{}Rosa gallica/ 1,\b{}3`,
   ]
   stdout = "Rosa ×alba\n  Petals white to pink to red.\n\nRosa gallica\n  Petals red.\n"
-  expect run_marked("-", input) == CommandResult { stdout }
+  expect run("-", marked, input.join("\n")) == CommandResult { stdout }
 }
 
 test "a text that cleaning leaves blank is an error at its line" with scenarios {
   input = [`*ITEM DESCRIPTIONS`, `# \i{}Poa\i0{}/ 1,1`, `# Briza/ 1,2 5<\i{} \i0{}>`]
-  expect run_marked("chars -", input)
+  expect run("chars -", marked, input.join("\n"))
     == CommandResult { exit_code: 1, stderr: "-:3: error: expected a value for character 5\n" }
 }
 
 test "the NAME of --taxon is taken as typed" with scenarios {
-  expect run_marked(`--taxon '\i{}Poa' chars items`) == CommandResult {
+  expect run(`--taxon '\i{}Poa' chars items`, marked) == CommandResult {
     exit_code: 2,
     stderr: `delta: error: no chosen taxon matches '\i{}Poa'` + "\n",
   }
@@ -481,29 +446,20 @@ test "notes cost a variant its main item among the items, but not before them" w
   main_item = "*ITEM DESCRIPTIONS\n# Poa/ 1,1"
   notes = "*CHARACTER NOTES\n#1. Use mature leaves./"
   variant = "*ITEM DESCRIPTIONS\n#+ Poa (alpine)/ 1,2"
-  expect run_marked("chars -", [main_item, notes, variant]) == CommandResult {
+  expect run("chars -", marked, [main_item, notes, variant].join("\n")) == CommandResult {
     exit_code: 1,
     stderr: "-:6: error: the variant Poa (alpine) has no main item, since the one at -:4 is part "
       + "of a directive that isn't read\n",
   }
 
-  expect run_marked("chars -", [notes, main_item, variant]) == CommandResult {
+  expect run("chars -", marked, [notes, main_item, variant].join("\n")) == CommandResult {
     stdout: "Poa\n  Leaves linear.\n\nPoa (alpine)\n  Leaves ± ovate.\n",
     stderr: "-:1: warning: *CHARACTER NOTES isn't supported, so it's skipped\n",
   }
 }
 
-// Runs the command on one file, which has these lines.
-fn run_data(lines: [Str]) -> CommandResult {
-  var found = CommandResult {}
-  text = lines.join("\n") + "\n"
-  files: [(Str, [u8])] = [("plants", text)]
-  scenarios.run(main, autostart: false, files: files, () => {
-    found = run_command("--width 0 plants")
-  })
-
-  found
-}
+// One file, named "plants", which has these lines.
+pub fn data_file(lines: [Str]) -> List<File> { [file_of("plants", lines.join("\n") + "\n")] }
 
 test "the marks for less and more are printed as signs, in a comment or out of one" with scenarios {
   lines = [
@@ -526,7 +482,7 @@ test "the marks for less and more are printed as signs, in a comment or out of o
       Petals blue (if > 5 mm (or >4)). Sepals >5 mm.
 
     """
-  expect run_data(lines) == CommandResult { stdout }
+  expect run("--width 0 plants", data_file(lines)) == CommandResult { stdout }
 }
 
 test "the marks for less and more don't make a comment" with scenarios {
@@ -535,7 +491,7 @@ test "the marks for less and more don't make a comment" with scenarios {
     `*ITEM DESCRIPTIONS`,
     `# A/ 1,1\u60?rarely\u62?`,
   ]
-  expect run_data(lines) == CommandResult {
+  expect run("--width 0 plants", data_file(lines)) == CommandResult {
     exit_code: 1,
     stderr: "plants:3: error: expected a space after character 1's value, but found '<rarely>'\n",
   }
@@ -548,7 +504,7 @@ test "typed signs that hide a taxon get a warning" with scenarios {
     "# A/ 1,1<rarely <5 mm>",
     "# B/ 1,2<usually >8 mm>",
   ]
-  expect run_data(lines) == CommandResult {
+  expect run("--width 0 plants", data_file(lines)) == CommandResult {
     stdout: "A\n  Wings short (rarely (5 mm) # B/ 1,2(usually )8 mm).\n",
     stderr: "plants:4: warning: {closes_comment}\n",
   }
@@ -558,7 +514,7 @@ test "typed signs that hide a state get a warning" with scenarios {
   lines = [
     "*CHARACTER LIST", "#1. wings/", "1. < 5 mm/", "2. > 5 mm/", "*ITEM DESCRIPTIONS", "# A/ 1,1",
   ]
-  expect run_data(lines) == CommandResult {
+  expect run("--width 0 plants", data_file(lines)) == CommandResult {
     stdout: "A\n  Wings 5 mm.\n",
     stderr: "plants:4: warning: {closes_comment}\n",
   }
@@ -589,7 +545,7 @@ test "a remark after a text is in parentheses" with scenarios {
       Habitat: (lowland) unknown.
 
     """
-  expect run_data(lines) == CommandResult { stdout }
+  expect run("--width 0 plants", data_file(lines)) == CommandResult { stdout }
 }
 
 test "a feature that begins with a symbol gets no capital" with scenarios {
@@ -611,7 +567,7 @@ test "a feature that begins with a symbol gets no capital" with scenarios {
   ]
   stdout = "A\n  n = 14. n-alkanes present. α,β-unsaturated lactones present. ω-3/ω-6 ratio high. "
     + "α/β-amyrin absent. x=7 race known. A fringe present. Co-pigments absent. Άνθη λευκά. pH low.\n"
-  expect run_data(lines) == CommandResult { stdout }
+  expect run("--width 0 plants", data_file(lines)) == CommandResult { stdout }
 }
 
 test "a comment that's left out leaves no stray space" with scenarios {
@@ -632,5 +588,5 @@ test "a comment that's left out leaves no stray space" with scenarios {
       Leaves: Blades: hairs dense. Hairs (simple) about .5 mm long. Feuilles : poils denses.
 
     """
-  expect run_data(lines) == CommandResult { stdout }
+  expect run("--width 0 plants", data_file(lines)) == CommandResult { stdout }
 }
