@@ -590,3 +590,177 @@ test "a comment that's left out leaves no stray space" with scenarios {
     """
   expect run("--width 0 plants", data_file(lines)) == CommandResult { stdout }
 }
+
+test "numbers are printed as they're written, with their ranges and extremes" with scenarios {
+  lines = [
+    "*CHARACTER TYPES 1,RN 2,IN 3,RN",
+    "*CHARACTER LIST",
+    "#1. leaves <length>/ cm long/",
+    "#2. stamens <per flower>/",
+    "#3. hardiness <lowest>/ °C/",
+    "*ITEM DESCRIPTIONS",
+    "# A/ 1,(1-)2-3.50-4(-9) 2,5/10 3,(-20-)-12--5",
+    "# B/ 1,.5 2,2&4 3,-3",
+  ]
+  stdout = """
+    A
+      Leaves (1–)2–3.50–4(–9) cm long. Stamens (per flower) 5 or 10. Hardiness (lowest) (-20 to) -12 to -5 °C.
+
+    B
+      Leaves .5 cm long. Stamens (per flower) 2 and 4. Hardiness (lowest) -3 °C.
+
+    """
+  expect run("--width 0 plants", data_file(lines)) == CommandResult { stdout }
+}
+
+test "comments and implicit values go with any kind of value" with scenarios {
+  lines = [
+    "*IMPLICIT VALUES 2,1:2",
+    "*CHARACTER LIST",
+    "#1. petals <color>/ 1. white/ 2. pink/ 3. red/ 4. blue/",
+    "#2. spines/ 1. absent/ 2. present/",
+    "*ITEM DESCRIPTIONS",
+    "# A/ 1<when dry>,1&3/4<rarely <if ever>> 2",
+    "# B/ 1,4-2 2<on old stems>",
+    "# C/ 1,V",
+    "# D/ 1<not seen>",
+  ]
+  stdout = """
+    A
+      Petals (when dry) white and red, or blue (rarely (if ever)). Spines present.
+
+    B
+      Petals blue to red to pink. Spines present (on old stems).
+
+    C
+      Petals (color) variable. Spines absent.
+
+    D
+      Petals (color) unknown (not seen). Spines absent.
+
+    """
+  expect run("--width 0 plants", data_file(lines)) == CommandResult { stdout }
+}
+
+test "each file may have a byte-order mark, and its own kind of line end" with scenarios {
+  chars = "\u{feff}*CHARACTER LIST\r"
+    + "#1. wings/ 1. absent/ 2. present/\r"
+    + "#2. spots/ 1. red/ 2. black/\r"
+    + "*DEPENDENT CHARACTERS 1,1:2\r"
+  items = "\u{feff}*ITEM DESCRIPTIONS\r\n# Fly/ 1,2 2,2\r\n# Flea/ 1,1\r\n2,1\r\n"
+  stdout = """
+    Fly
+      Wings present. Spots black.
+
+    Flea
+      Wings absent.
+
+    """
+  expect run("- chars", [file_of("chars", chars)], items) == CommandResult {
+    stdout,
+    stderr: "-:4: warning: Flea: omitted character 2 'spots', which is coded but is ruled "
+      + "out by character 1 'wings'\n",
+  }
+}
+
+test "applicable and inapplicable states are judged together" with scenarios {
+  lines = [
+    "*CHARACTER LIST",
+    "#1. wings/ 1. absent/ 2. short/ 3. long/",
+    "#2. spots/ 1. red/ 2. black/",
+    "*APPLICABLE CHARACTERS 1,2-3:2",
+    "*INAPPLICABLE CHARACTERS 1,3:2",
+    "*ITEM DESCRIPTIONS",
+    "# A/ 1,3-1 2,1",
+    "# B/ 1,1&3 2,1",
+    "# C/ 1,V 2,2",
+    "# D/ 1,- 2,U",
+  ]
+  stdout = """
+    A
+      Wings long to short to absent. Spots red.
+
+    B
+      Wings absent and long.
+
+    C
+      Wings variable. Spots black.
+
+    D
+      Wings not applicable.
+
+    """
+  expect run("--width 0 plants", data_file(lines)) == CommandResult {
+    stdout,
+    stderr: "plants:8: warning: B: omitted character 2 'spots', which is coded but is ruled "
+      + "out by character 1 'wings'\n"
+      + "plants:10: warning: D: omitted character 2 'spots', which is coded but is ruled "
+      + "out by character 1 'wings'\n",
+  }
+}
+
+test "a name's comments are joined, and a printed comment keeps its space after (" with scenarios {
+  lines = [
+    "*CHARACTER LIST",
+    "#1. hairs (<mostly> simple)/ 1. dense/ 2. <neither> <nor>/",
+    "*ITEM DESCRIPTIONS",
+    "# Poa <L.> <not checked>/ 1,U",
+    "# Briza/ 1,2",
+  ]
+  stdout = """
+    Poa L. not checked
+      Hairs ( (mostly) simple) unknown.
+
+    Briza
+      Hairs (simple) neither nor.
+
+    """
+  expect run("--width 0 plants", data_file(lines)) == CommandResult { stdout }
+}
+
+test "rules in a circle are refused, even across directives" with scenarios {
+  lines = [
+    "*CHARACTER LIST",
+    "#1. wings/ 1. absent/ 2. present/",
+    "#2. spots/ 1. absent/ 2. present/",
+    "*DEPENDENT CHARACTERS 1,1:2",
+    "*APPLICABLE CHARACTERS 2,2:1",
+    "*ITEM DESCRIPTIONS",
+    "# A/ 1,2 2,2",
+  ]
+  expect run("plants", data_file(lines)) == CommandResult {
+    exit_code: 1,
+    stderr: "plants:5: error: characters depend on each other in a circle: 1 on 2 on 1\n",
+  }
+}
+
+test "a declared number of states catches a missing slash" with scenarios {
+  lines = [
+    "*CHARACTER LIST",
+    "#1. petals/ 1. red 2. blue/",
+    "*NUMBERS OF STATES 1,2",
+    "*ITEM DESCRIPTIONS",
+    "# A/ 1,1",
+  ]
+  expect run("plants", data_file(lines)) == CommandResult {
+    exit_code: 1,
+    stderr: "plants:3: error: character 1's number of states is 1, not 2\n",
+  }
+}
+
+test "a lost taxon is named before the error that every other is excluded" with scenarios {
+  lines = [
+    "*EXCLUDE ITEMS 1",
+    "*CHARACTER LIST",
+    "#1. petals/ 1. red/ 2. blue/",
+    "*ITEM DESCRIPTIONS",
+    "# Rosa/ 1,1",
+    "*COMMENT checked to here",
+    "# Viola/ 1,2",
+  ]
+  expect run("plants", data_file(lines)) == CommandResult {
+    exit_code: 1,
+    stderr: "plants:7: warning: the taxon Viola is part of a *COMMENT, so it isn't read\n"
+      + "plants:1: error: *EXCLUDE ITEMS leaves no taxon to describe\n",
+  }
+}
