@@ -1,5 +1,5 @@
 import ./directives
-import ./source { Problem, Source }
+import ./source { Source }
 
 const list = "*CHA TYP 2,TE 3,RN *CHA LIS #1. a/ 1. b/ 2. c/ 3. d/ 4. e/ #2. f/ #3. g/"
 
@@ -7,8 +7,8 @@ const list = "*CHA TYP 2,TE 3,RN *CHA LIS #1. a/ 1. b/ 2. c/ 3. d/ 4. e/ #2. f/ 
 fn reread(coded: Str) -> Text {
   list_source = Source.new("list", list)
   item_source = Source.new("item", coded)
-  var warnings = List<Problem>(), rest = item_source.span()
-  known = characters.read(directives.read(list_source, edit warnings))
+  var rest = item_source.span()
+  known = characters.read(directives.read(list_source))
   attribute = eat(edit rest, known) catch problem { return problem.message }
   var text = "{attribute.character}{attribute.comment}"
   for at, term in attribute.terms {

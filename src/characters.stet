@@ -1,5 +1,6 @@
 // The character list: the features that a taxon can have, with their states or units.
-import ./directives { Directive, capitals, each_setting, eat_numbers }
+import ./directives { Directive, capitals }
+import ./settings { each_setting, eat_numbers }
 import ./source { Span, digits }
 
 pub data Character {

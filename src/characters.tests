@@ -1,9 +1,8 @@
-import ./source { Problem, Source }
+import ./source { Source }
 
 fn characters_in(text: Str) -> List<Character> {
   source = Source.new("f", text)
-  var warnings = List<Problem>()
-  read(directives.read(source, edit warnings))
+  read(directives.read(source))
 }
 
 fn error_in(text: Str) -> Text {

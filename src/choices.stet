@@ -1,5 +1,6 @@
 // Which characters and taxa are to be described.
 import ./directives { Directive, Name }
+import ./settings
 
 // The numbers that the INCLUDE and EXCLUDE directives of one kind list.
 pub data Choice { included: Set<Int>, excluded: Set<Int> }
@@ -13,8 +14,8 @@ pub fn Choice.has(self, number: Int) -> Bool {
 
 pub fn read_characters(all: [Directive], count: Size) -> Choice {
   Choice {
-    included: directives.numbers(all, :include_characters, "character", count),
-    excluded: directives.numbers(all, :exclude_characters, "character", count),
+    included: settings.numbers(all, :include_characters, "character", count),
+    excluded: settings.numbers(all, :exclude_characters, "character", count),
   }
 }
 
@@ -25,8 +26,8 @@ pub fn read_items(all: [Directive], count: Size) -> Choice {
   }
 
   choice = Choice {
-    included: directives.numbers(all, :include_items, "taxon", count),
-    excluded: directives.numbers(all, :exclude_items, "taxon", count),
+    included: settings.numbers(all, :include_items, "taxon", count),
+    excluded: settings.numbers(all, :exclude_items, "taxon", count),
   }
 
   if count == 0 { return choice }

@@ -3,7 +3,8 @@
 import graph
 import ./applicability { Rule }
 import ./characters { Character }
-import ./directives { Directive, each_setting, eat_numbers }
+import ./directives { Directive }
+import ./settings { each_setting, eat_numbers }
 import ./source { Place, Problem, Span }
 
 // What a setting says of one dependent, with its ranges filled in. `1,2-4:5:9` makes two of these.

@@ -4,8 +4,7 @@ import ./source { Source }
 fn rules_in(rules: Str) -> List<Rule> {
   list = "#1. a/ 1. x/ 2. y/ 3. z/ #2. b/ 1. x/ #3. c/ 1. x/ #4. d/ 1. x/"
   source = Source.new("f", "*CHA LIS {list}\n{rules}")
-  var warnings = List<Problem>()
-  all = directives.read(source, edit warnings)
+  all = directives.read(source)
   read(all, characters.read(all))
 }
 

@@ -1,9 +1,11 @@
+import ./losses
+
 // Returns the directives' names and then the warnings, or else the error.
 fn outline(text: Str) -> Text {
   source = Source.new("f", text)
-  var warnings = List<Problem>()
-  found = read(source, edit warnings) catch problem { return "error: {problem.message}" }
+  found = read(source) catch problem { return "error: {problem.message}" }
   names = found.filter_map(directive => directive.name).map(name => "{name.name}")
+  warnings = found.flat_map(directive => losses.of(directive).warnings)
   (names + warnings.map(warning => warning.message)).join("; ")
 }
 
@@ -28,8 +30,7 @@ test "data is never skipped silently" {
 
 test "entries come from every directive of that name, in order" {
   source = Source.new("f", "*ITE DES <x> #a <#b> #c *CHA LIS #d *ITE DES #e")
-  var warnings = List<Problem>()
-  found = entries(read(source, edit warnings), :item_descriptions)
+  found = entries(read(source), :item_descriptions)
   expect found.map(entry => entry.prose(:omitted)).join(" ") == "a c e"
 }
 

@@ -1,9 +1,12 @@
 // The items: each taxon's name, and the values that are known for it.
 import ./attributes { Attribute }
 import ./characters { Character }
-import ./directives { Item, eat_taxon_name }
 import ./source { Place, Problem, Span }
 import ./values { Term }
+
+// What follows the `#` of an item that's read. `lost_main` is the place of the last main item that
+// a directive took in since the item before this one was read.
+pub data Item { entry: Span, lost_main: Place? }
 
 pub type Taxon {
   pub readonly name: Text,
@@ -52,6 +55,11 @@ pub fn read(item: Item, characters: [Character], main: Taxon?) -> Taxon {
   if is_variant and main is some(base) { taxon.inherit(base) }
   taxon.assume_implicit_values(characters, place)
   taxon
+}
+
+// A comment in a name is its author, and parentheses would change what that means.
+pub fn eat_taxon_name(edit rest: Span) -> Text {
+  rest.eat_phrase("a taxon's name").prose(:unbracketed)
 }
 
 fn Taxon.eat_attributes(edit self, edit rest: Span, characters: [Character]) {

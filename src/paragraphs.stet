@@ -4,6 +4,7 @@ import ./attributes { Attribute }
 import ./characters { Character }
 import ./directives { Directive }
 import ./sentences
+import ./settings
 import ./source { Span }
 
 // The characters, divided into runs. Each run begins at one of `starts`, and lasts until the next.
@@ -62,7 +63,7 @@ pub fn read(all: [Directive], character_count: Size) -> Plan {
     headings[character] = heading
   }
 
-  Plan.new(headings, directives.numbers(all, :new_paragraphs, "character", character_count))
+  Plan.new(headings, settings.numbers(all, :new_paragraphs, "character", character_count))
 }
 
 // Reads `3. Leaves/`, and returns the character and the heading as it's printed.

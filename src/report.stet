@@ -5,9 +5,10 @@ import ./choices { Choice }
 import ./comments { Masked }
 import ./dependencies
 import ./directives { Directive }
-import ./items { Taxon }
+import ./items { Item, Taxon }
+import ./losses
 import ./paragraphs { Plan }
-import ./source { Problem, Source, Span }
+import ./source { Place, Problem, Source, Span }
 
 pub data File { name: Text, contents: List<u8> }
 pub data Description { name: Text, paragraphs: List<Text> }
@@ -44,10 +45,15 @@ pub fn describe(files: [File], wanted: [Text] = []) -> Report {
   var sources = List<Source>()
   for file in files { sources.push(Source.new(file.name, file.contents)) }
 
-  var all = List<Directive>(), warnings = List<Problem>()
+  var all = List<Directive>(), lost_mains = List<Place?>(), warnings = List<Problem>()
   for source in sources {
     warnings.append(source.bracket_warnings())
-    all.append(directives.read(source, edit warnings))
+    for directive in take directives.read(source) {
+      loss = losses.of(directive)
+      warnings.append(loss.warnings)
+      lost_mains.push(loss.main_item)
+      all.push(directive)
+    }
   }
 
   if directives.entries(all, :character_list).is_empty() {
@@ -58,7 +64,7 @@ pub fn describe(files: [File], wanted: [Text] = []) -> Report {
   rules = dependencies.read(all, list)
   plan = paragraphs.read(all, list.size)
   chosen_characters = choices.read_characters(all, list.size)
-  all_items = directives.items(all)
+  all_items = find_items(all, lost_mains)
   chosen_items = choices.read_items(all, all_items.size) catch problem {
     fail UnmetChoice { problem, warnings }
   }
@@ -85,6 +91,18 @@ pub fn describe(files: [File], wanted: [Text] = []) -> Report {
 
   unmatched = wanted.filter(name => not descriptions.any(it => choices.matches(name, it.name)))
   Report { descriptions, warnings, unmatched }
+}
+
+// For each directive, `lost_mains` has the last main item that it took in.
+fn find_items(all: [Directive], lost_mains: [Place?]) -> List<Item> {
+  var found = List<Item>(), lost_main: Place? = none
+  for at, directive in all {
+    if lost_mains[at] is some(place) { lost_main = place }
+    if directive.name is not some(:item_descriptions) { continue }
+    for entry in directive.entries() { found.push(Item { entry, lost_main: lost_main.take() }) }
+  }
+
+  found
 }
 
 fn describe_taxon(
