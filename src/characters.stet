@@ -1,5 +1,5 @@
 // The character list: the features that a taxon can have, with their states or units.
-import ./directives { Directive, capitals }
+import ./directives { Directive, capitals, entries_of }
 import ./settings { each_setting, eat_numbers }
 import ./source { Span, digits }
 
@@ -29,22 +29,22 @@ table type_of(code: Str) -> Type? {
 }
 
 // Character n is at index n - 1 of the result.
-pub fn read(all: [Directive]) -> List<Character> {
-  entries = directives.entries(all, :character_list)
-  types = read_types(all, entries.size)
+pub fn read(directives: [Directive]) -> List<Character> {
+  entries = entries_of(directives, :character_list)
+  types = read_types(directives, entries.size)
   var characters = List<Character>()
   for index, entry in entries {
     characters.push(read_character(entry, index + 1, types[index]))
   }
 
-  check_counts(all, characters)
-  read_implicit_values(all, edit characters)
+  check_counts(directives, characters)
+  read_implicit_values(directives, edit characters)
   characters
 }
 
-fn read_types(all: [Directive], count: Size) -> List<Type> {
+fn read_types(directives: [Directive], count: Size) -> List<Type> {
   var types = List.filled(count, Type.multistate)
-  each_setting(all, :character_types, (edit rest) => {
+  each_setting(directives, :character_types, (edit rest) => {
     numbers = eat_numbers(edit rest, "character", count)
     rest.expect_mark(",")
     start = rest
@@ -112,8 +112,8 @@ fn eat_units(edit rest: Span, number: Int) -> Text {
 }
 
 // Reads settings such as `3-5,1` and `7,1:2`, where 2 is the state if the character is bare.
-fn read_implicit_values(all: [Directive], edit characters: List<Character>) {
-  each_setting(all, :implicit_values, (edit rest) => {
+fn read_implicit_values(directives: [Directive], edit characters: List<Character>) {
+  each_setting(directives, :implicit_values, (edit rest) => {
     numbers = eat_numbers(edit rest, "character", characters.size)
     rest.expect_mark(",")
     states_start = rest
@@ -134,15 +134,15 @@ pub fn Character.eat_state(self, edit rest: Span) -> Int {
 }
 
 // Declared counts are optional, but they catch a missing slash that has run two states together.
-fn check_counts(all: [Directive], characters: [Character]) {
-  each_setting(all, :number_of_characters, (edit rest) => {
+fn check_counts(directives: [Directive], characters: [Character]) {
+  each_setting(directives, :number_of_characters, (edit rest) => {
     declared = eat_count(edit rest)
     if declared != characters.size {
       fail rest.problem("the number of characters is {characters.size}, not {declared}")
     }
   })
 
-  each_setting(all, :numbers_of_states, (edit rest) => {
+  each_setting(directives, :numbers_of_states, (edit rest) => {
     numbers = eat_numbers(edit rest, "character", characters.size)
     rest.expect_mark(",")
     declared = eat_count(edit rest)

@@ -12,22 +12,22 @@ pub fn Choice.has(self, number: Int) -> Bool {
   (@included.is_empty() or @included.has(number)) and not @excluded.has(number)
 }
 
-pub fn read_characters(all: [Directive], count: Size) -> Choice {
+pub fn read_characters(directives: [Directive], count: Size) -> Choice {
   Choice {
-    included: settings.numbers(all, :include_characters, "character", count),
-    excluded: settings.numbers(all, :exclude_characters, "character", count),
+    included: settings.numbers(directives, :include_characters, "character", count),
+    excluded: settings.numbers(directives, :exclude_characters, "character", count),
   }
 }
 
 // If there are items, at least one has to be chosen.
-pub fn read_items(all: [Directive], count: Size) -> Choice {
+pub fn read_items(directives: [Directive], count: Size) -> Choice {
   claim if succeeds and count > 0 {
     any number in 1..=count { result.has(number) }
   }
 
   choice = Choice {
-    included: settings.numbers(all, :include_items, "taxon", count),
-    excluded: settings.numbers(all, :exclude_items, "taxon", count),
+    included: settings.numbers(directives, :include_items, "taxon", count),
+    excluded: settings.numbers(directives, :exclude_items, "taxon", count),
   }
 
   if count == 0 { return choice }
@@ -35,8 +35,9 @@ pub fn read_items(all: [Directive], count: Size) -> Choice {
     if choice.has(number) { return choice }
   }
 
-  last = all.last_where(it => it.name == Name.exclude_items and not it.body.is_all_comments())
-    else panic("only an exclusion can leave no taxon")
+  last = directives.last_where(
+    it => it.name == Name.exclude_items and not it.body.is_all_comments()
+  ) else panic("only an exclusion can leave no taxon")
   fail last.body.problem("*EXCLUDE ITEMS leaves no taxon to describe")
 }
 

@@ -1,6 +1,6 @@
 // Puts a comment at each place in a data set, and expects its words to change nothing else.
+import ./data_set { Refusal }
 import ./helpers { closes_comment, describe_file, every_part, line_end_count, report_lines }
-import ./report
 import ./source { Problem }
 
 // Returns the descriptions and the warnings, or else the error, less what's in square brackets. The
@@ -8,10 +8,10 @@ import ./source { Problem }
 fn lines_around_comment(contents: [u8]) -> List<Text> {
   var found = describe_file(contents) catch e {
     return match e {
-      Problem(problem) | report.UnmetChoice { problem, .. } => [
-        without_bracketed("error {problem.place.line}: {problem.message}"),
+      Problem { place, message } | Refusal { place: some(place), message, .. } => [
+        without_bracketed("error {place.line}: {message}"),
       ]
-      report.Missing(missing) => [missing.message]
+      Refusal(refusal) => [refusal.message]
     }
   }
 

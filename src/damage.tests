@@ -1,13 +1,13 @@
 // Damages a data set that has every part of the format.
+import ./data_set { Refusal }
 import ./helpers { describe_file, every_part, line_end_count }
-import ./report
 import ./source { Problem }
 
 // Damaged input may be refused, but never with a panic, a hang or a line that isn't in the file.
 fn expect_survived(contents: [u8]) {
   found = describe_file(contents) catch e {
-    if e is Problem(problem) | report.UnmetChoice { problem, .. } {
-      expect 1 <= problem.place.line <= line_end_count(contents.utf8_lossy()) + 1
+    if e is Problem { place, .. } | Refusal { place: some(place), .. } {
+      expect 1 <= place.line <= line_end_count(contents.utf8_lossy()) + 1
     }
 
     return

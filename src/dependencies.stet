@@ -55,7 +55,7 @@ spec fn has_no_circle(rules: [Rule]) -> Bool {
   }
 }
 
-pub fn read(all: [Directive], list: [Character]) -> List<Rule> {
+pub fn read(directives: [Directive], characters: [Character]) -> List<Rule> {
   claim if succeeds { has_no_circle(result) }
 
   var settings = List<Setting>()
@@ -64,33 +64,35 @@ pub fn read(all: [Directive], list: [Character]) -> List<Rule> {
     :inapplicable_characters,
     :applicable_characters,
   ] {
-    each_setting(all, name, (edit rest) => {
-      settings.append(eat_setting(edit rest, list, is_allowing: name is :applicable_characters))
+    each_setting(directives, name, (edit rest) => {
+      settings.append(
+        eat_setting(edit rest, characters, is_allowing: name is :applicable_characters)
+      )
     })
   }
 
-  rules_of(settings, list)
+  rules_of(settings, characters)
 }
 
-fn eat_setting(edit rest: Span, list: [Character], is_allowing: Bool) -> List<Setting> {
+fn eat_setting(edit rest: Span, characters: [Character], is_allowing: Bool) -> List<Setting> {
   place = rest.place()
-  controller = rest.eat_number("character", list.size)
-  :multistate(names) = list[controller - 1].kind
+  controller = rest.eat_number("character", characters.size)
+  :multistate(names) = characters[controller - 1].kind
     else fail rest.problem("character {controller} has no states, so it can't control others")
   rest.expect_mark(",")
   var states = eat_numbers(edit rest, "state", names.size)
   while rest.eat("/") { states.append(eat_numbers(edit rest, "state", names.size)) }
 
   rest.expect_mark(":")
-  var dependents = eat_numbers(edit rest, "character", list.size)
+  var dependents = eat_numbers(edit rest, "character", characters.size)
   while rest.eat(":") {
-    dependents.append(eat_numbers(edit rest, "character", list.size))
+    dependents.append(eat_numbers(edit rest, "character", characters.size))
   }
 
   dependents.map(dependent => Setting { place, is_allowing, controller, states, dependent })
 }
 
-fn rules_of(settings: [Setting], list: [Character]) -> List<Rule> {
+fn rules_of(settings: [Setting], characters: [Character]) -> List<Rule> {
   claim if succeeds { has_no_circle(result) }
 
   // There's a rule for just those pairs of characters that a setting links.
@@ -106,7 +108,7 @@ fn rules_of(settings: [Setting], list: [Character]) -> List<Rule> {
   // Each rule covers all of its controller's states, and has what the settings say of each.
   claim if succeeds {
     every rule in result {
-      list.get(rule.controller - 1) is some(character)
+      characters.get(rule.controller - 1) is some(character)
         and character.kind is :multistate(names)
         and rule.state_count == names.size
         and every state in 1..=names.size {
@@ -116,10 +118,10 @@ fn rules_of(settings: [Setting], list: [Character]) -> List<Rule> {
   }
 
   pairs = gather(settings)
-  ranks = rank_characters(pairs, list.size)
+  ranks = rank_characters(pairs, characters.size)
   var rules = List<Rule>()
   for (controller, dependent), pair in pairs {
-    :multistate(names) = list[controller - 1].kind else panic("a controller has states")
+    :multistate(names) = characters[controller - 1].kind else panic("a controller has states")
     rules.push(Rule.new(controller, names.size, pair.states_ruling_out(names.size), dependent))
   }
 

@@ -4,8 +4,8 @@ import ./source { Source }
 fn rules_in(rules: Str) -> List<Rule> {
   list = "#1. a/ 1. x/ 2. y/ 3. z/ #2. b/ 1. x/ #3. c/ 1. x/ #4. d/ 1. x/"
   source = Source.new("f", "*CHA LIS {list}\n{rules}")
-  all = directives.read(source)
-  read(all, characters.read(all))
+  found = directives.read(source)
+  read(found, characters.read(found))
 }
 
 // Whether a path of one to four edges leads from one character to the other.

@@ -101,7 +101,7 @@ fn eat_unsupported_name(edit body: Span) -> Text {
 }
 
 // Returns the parts that follow each `#` in the directives with this name.
-pub fn entries(directives: [Directive], name: Name) -> List<Span> {
+pub fn entries_of(directives: [Directive], name: Name) -> List<Span> {
   var found = List<Span>()
   for directive in directives {
     if directive.name == name { found.append(directive.entries()) }

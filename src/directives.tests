@@ -30,7 +30,7 @@ test "data is never skipped silently" {
 
 test "entries come from every directive of that name, in order" {
   source = Source.new("f", "*ITE DES <x> #a <#b> #c *CHA LIS #d *ITE DES #e")
-  found = entries(read(source), :item_descriptions)
+  found = entries_of(read(source), :item_descriptions)
   expect found.map(entry => entry.prose(:omitted)).join(" ") == "a c e"
 }
 

@@ -1,8 +1,9 @@
 import cli
 import io
+import ./data_set { Refusal }
 import ./layout
 import ./report { Report }
-import ./source { Problem }
+import ./source { Place, Problem }
 
 // Prints a description of each taxon in a DELTA data set. Name its specifications, character list
 // and items, in any order. `-` is standard input.
@@ -26,8 +27,16 @@ fn read_report(options: Options) -> Report {
   report.describe(files, options.taxa)
 }
 
-fn print_problem(severity: Str, problem: Problem) {
-  io.print_error("{problem.place.file}:{problem.place.line}: {severity}: {problem.message}")
+// A message that's about no one place begins with the program's name.
+fn print_message(severity: Str, place: Place?, message: Str) {
+  io.print_error(match place {
+    some(at) => "{at.file}:{at.line}: {severity}: {message}"
+    none => "delta: {severity}: {message}"
+  })
+}
+
+fn print_warnings(warnings: [Problem]) {
+  for warning in warnings { print_message("warning", warning.place, warning.message) }
 }
 
 fn main() -> u8 {
@@ -50,14 +59,10 @@ fn main() -> u8 {
   options = cli.read<Options>("delta") catch e { return cli.report(e) }
   found = read_report(options) catch e {
     match e {
-      Problem(problem) => print_problem("error", problem)
-      report.Missing(missing) => {
-        for warning in missing.warnings { print_problem("warning", warning) }
-        io.print_error("delta: error: {missing.message}")
-      }
-      report.UnmetChoice(unmet) => {
-        for warning in unmet.warnings { print_problem("warning", warning) }
-        print_problem("error", unmet.problem)
+      Problem(problem) => print_message("error", problem.place, problem.message)
+      Refusal(refusal) => {
+        print_warnings(refusal.warnings)
+        print_message("error", refusal.place, refusal.message)
       }
       io.Error(reason) => return io.report(2, "delta: {reason}")
     }
@@ -65,9 +70,9 @@ fn main() -> u8 {
     return 1
   }
 
-  for warning in found.warnings { print_problem("warning", warning) }
+  print_warnings(found.warnings)
   for name in found.unmatched {
-    io.print_error("delta: error: no chosen taxon matches '{name}'")
+    print_message("error", none, "no chosen taxon matches '{name}'")
   }
 
   if not found.unmatched.is_empty() { return 2 }

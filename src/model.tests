@@ -1,5 +1,6 @@
 // Compares whole reports with a slow model that's written from SPEC.md and NOTES.md, on generated
 // data sets.
+import ./data_set { Refusal }
 import ./report { Description, File, Report }
 import ./source { Place }
 import ./typesetting { Editor }
@@ -506,7 +507,7 @@ fn expect_cut_as_modeled(set: DataSet, flora: Flora) {
   wanted = flora.wanted.filter_map(at => at)
   names = wanted.map(at => "A{at}")
   if chosen.is_empty() {
-    expect set.describe(whole.items, flora.code(items), names) fails report.UnmetChoice { .. }
+    expect set.describe(whole.items, flora.code(items), names) fails Refusal { place: some(_), .. }
     return
   }
 

@@ -2,7 +2,7 @@
 import ./applicability { is_in_order }
 import ./attributes { Attribute }
 import ./characters { Character }
-import ./directives { Directive }
+import ./directives { Directive, entries_of }
 import ./sentences
 import ./settings
 import ./source { Span }
@@ -56,14 +56,14 @@ fn Plan.new(take headings: Map<Int, Text>, breaks: Set<Int>) -> Plan {
   Plan { headings, sections: Runs.new(headed), paragraphs: Runs.new(headed + breaks.keys()) }
 }
 
-pub fn read(all: [Directive], character_count: Size) -> Plan {
+pub fn read(directives: [Directive], character_count: Size) -> Plan {
   var headings = Map<Int, Text>()
-  for entry in directives.entries(all, :item_subheadings) {
+  for entry in entries_of(directives, :item_subheadings) {
     (character, heading) = read_heading(entry, character_count)
     headings[character] = heading
   }
 
-  Plan.new(headings, settings.numbers(all, :new_paragraphs, "character", character_count))
+  Plan.new(headings, settings.numbers(directives, :new_paragraphs, "character", character_count))
 }
 
 // Reads `3. Leaves/`, and returns the character and the heading as it's printed.
