@@ -1,31 +1,26 @@
 // Decides which characters don't apply to a taxon.
 import ./attributes { Attribute }
-import ./values { Term, names_state }
+import ./values { Term, is_only_dash, names_state }
 
-// There's one rule for each pair of characters, with all that the directives say about that pair.
-// Every rule is tried on every taxon, so trying one mustn't cost more if its controller has many
-// states. It lists either those that allow the dependent or those that don't, whichever are fewer.
-pub type Rule {
-  pub readonly controller: Int,
-  pub readonly state_count: Size,  // The controller's.
-  pub readonly dependent: Int,
-  listed: Set<Int>,
-  is_allowing: Bool,  // Whether the listed states are those that allow it.
-  allows_some_state: Bool,
+// Some of a character's states.
+pub type States = only(Set<Int>) | all_but(Set<Int>)
+
+pub fn States.has(self, state: Int) -> Bool {
+  match self {
+    :only(listed) => listed.has(state)
+    :all_but(listed) => not listed.has(state)
+  }
 }
-  claim @allows_some_state == any state in 1..=@state_count { @listed.has(state) == @is_allowing }
 
-pub fn Rule.new(controller: Int, state_count: Size, ruling_out: Set<Int>, dependent: Int) -> Rule {
-  claim result.controller == controller and result.dependent == dependent
-  claim result.state_count == state_count
-  claim every state in 1..=state_count { result.allows(state) == not ruling_out.has(state) }
+// The same ones of `count` states, in whichever form lists fewer.
+fn States.shortest(take self, count: Size) -> States {
+  claim every state in 1..=count { result.has(state) == (old self).has(state) }
 
-  is_allowing = ruling_out.size > state_count / 2
-  listed = if is_allowing { other_states(ruling_out, state_count) } else { ruling_out }
-  var first_allowing = 1
-  while first_allowing <= state_count and ruling_out.has(first_allowing) { first_allowing += 1 }
-  allows_some_state = first_allowing <= state_count
-  Rule { controller, state_count, dependent, listed, is_allowing, allows_some_state }
+  match self {
+    :only(listed) if listed.size > count / 2 => :all_but(other_states(listed, count))
+    :all_but(listed) if listed.size > count / 2 => :only(other_states(listed, count))
+    else => self
+  }
 }
 
 fn other_states(states: Set<Int>, count: Size) -> Set<Int> {
@@ -39,9 +34,35 @@ fn other_states(states: Set<Int>, count: Size) -> Set<Int> {
   others
 }
 
-pub fn Rule.allows(self, state: Int) -> Bool {
-  1 <= state <= @state_count and @listed.has(state) == @is_allowing
+// There's one rule for each pair of characters, with all that the directives say about that pair.
+// Every rule is tried on every taxon, so trying one mustn't cost more if its controller has many
+// states.
+pub type Rule {
+  pub readonly controller: Int,
+  pub readonly state_count: Size,  // The controller's.
+  pub readonly dependent: Int,
+  allowing: States,  // The controller's states that allow the dependent.
+  allows_some_state: Bool,
 }
+  claim @allows_some_state == any state in 1..=@state_count { @allowing.has(state) }
+
+pub fn Rule.new(controller: Int, state_count: Size, take allowing: States, dependent: Int) -> Rule {
+  claim result.controller == controller and result.dependent == dependent
+  claim result.state_count == state_count
+  claim every state in 1..=state_count { result.allows(state) == (old allowing).has(state) }
+
+  var first_allowing = 1
+  while first_allowing <= state_count and not allowing.has(first_allowing) { first_allowing += 1 }
+  Rule {
+    controller,
+    state_count,
+    dependent,
+    allowing: allowing.shortest(state_count),
+    allows_some_state: first_allowing <= state_count,
+  }
+}
+
+pub fn Rule.allows(self, state: Int) -> Bool { 1 <= state <= @state_count and @allowing.has(state) }
 
 pub type Attributes = Map<Int, Attribute>  // By their characters' numbers.
 
@@ -121,7 +142,7 @@ pub proof fn needless_dash_omits_the_same(
   dash: Attribute,
 ) {
   require ruled_out(rules, without).has(dash.character)
-  require dash.terms.size == 1 and dash.terms[0].value is :inapplicable
+  require is_only_dash(dash.terms)
   require every number: Int {
     dashed.get(number) == if number == dash.character { some(dash) } else { without.get(number) }
   }
@@ -156,8 +177,7 @@ spec fn has_comment(attribute: Attribute) -> Bool {
 
 // Whether the item itself says something of the character, other than a lone `-`.
 pub spec fn is_coded(attribute: Attribute) -> Bool {
-  is_dash = attribute.terms.size == 1 and attribute.terms[0].value is :inapplicable
-  not attribute.is_assumed and (has_comment(attribute) or not is_dash)
+  not attribute.is_assumed and (has_comment(attribute) or not is_only_dash(attribute.terms))
 }
 
 pub spec fn is_in_order(attributes: [Attribute]) -> Bool {
@@ -165,29 +185,8 @@ pub spec fn is_in_order(attributes: [Attribute]) -> Bool {
 }
 
 pub fn select(known: [Attribute], omitted: Map<Int, Int>) -> Selection {
-  claim every attribute in known {
-    result.shown.has(attribute) == not omitted.has(attribute.character)
-  }
-
-  // Nothing that was coded vanishes without a warning, except a `-`, which the omission agrees
-  // with.
-  claim every attribute in known {
-    result.shown.has(attribute)
-      or result.contradicted.has(attribute)
-      or attribute.is_assumed
-      or (attribute.terms.size == 1 and attribute.terms[0].value is :inapplicable)
-  }
-
-  // Nor does any remark, whatever value it's on.
-  claim every attribute in known {
-    if has_comment(attribute) and not attribute.is_assumed {
-      result.shown.has(attribute) or result.contradicted.has(attribute)
-    }
-  }
-
-  claim every attribute in result.contradicted { omitted.has(attribute.character) }
-
-  // Nothing is added or repeated, and a value that's only implicit or inherited gets no warning.
+  // Each value is shown once unless it's omitted. One that's omitted is contradicted if it was
+  // coded, so neither a value nor a remark vanishes without a warning.
   claim is_permutation(
     result.shown,
     known.filter(attribute => not omitted.has(attribute.character)),

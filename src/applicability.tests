@@ -10,8 +10,8 @@ fn omitted_by(rules: [Rule], known: [Attribute]) -> Text {
   "{ruled_out(rules, Map.of(known, attribute => (attribute.character, attribute))).keys().sorted()}"
 }
 
-fn rule(controller: Int, states: [Int], dependent: Int) -> Rule {
-  Rule.new(controller, 3, Set.of(states), dependent)
+fn rule(controller: Int, ruling_out: [Int], dependent: Int) -> Rule {
+  Rule.new(controller, 3, :all_but(Set.of(ruling_out)), dependent)
 }
 
 test "one state that allows a character is enough to keep it" {

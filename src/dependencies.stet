@@ -1,7 +1,7 @@
 // Reads dependency rules. `*DEPENDENT CHARACTERS 1,2/4:5-7:9` says that states 2 and 4 of character
 // 1 rule out characters 5, 6, 7 and 9. In `*APPLICABLE CHARACTERS`, it's the other states that do.
 import graph
-import ./applicability { Rule }
+import ./applicability { Rule, States }
 import ./characters { Character }
 import ./directives { Directive }
 import ./settings { each_setting, eat_numbers }
@@ -122,7 +122,7 @@ fn rules_of(settings: [Setting], characters: [Character]) -> List<Rule> {
   var rules = List<Rule>()
   for (controller, dependent), pair in pairs {
     :multistate(names) = characters[controller - 1].kind else panic("a controller has states")
-    rules.push(Rule.new(controller, names.size, pair.states_ruling_out(names.size), dependent))
+    rules.push(Rule.new(controller, names.size, pair.allowing_states(), dependent))
   }
 
   rules.sorted_by(rule => ranks[rule.controller - 1])
@@ -165,20 +165,16 @@ fn Pair.add(edit self, setting: Setting) {
   }
 }
 
-fn Pair.states_ruling_out(self, state_count: Size) -> Set<Int> {
-  claim every state in 1..=state_count {
+fn Pair.allowing_states(self) -> States {
+  claim every state: Int {
     result.has(state)
-      == (@ruling_out.has(state) or (@allowing is some(allowing) and not allowing.has(state)))
+      == not (@ruling_out.has(state) or (@allowing is some(allowing) and not allowing.has(state)))
   }
 
-  var states = @ruling_out
-  if @allowing is some(allowing) {
-    for state in 1..state_count + 1 {
-      if not allowing.has(state) { states.add(state) }
-    }
+  match @allowing {
+    some(allowing) => :only(allowing.difference(@ruling_out))
+    none => :all_but(@ruling_out)
   }
-
-  states
 }
 
 // Ranks each character after its controllers. A circle is refused, since a character that's ruled

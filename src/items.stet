@@ -2,7 +2,7 @@
 import ./attributes { Attribute }
 import ./characters { Character }
 import ./source { Place, Problem, Span }
-import ./values { Term }
+import ./values { Term, is_only_dash }
 
 // What follows the `#` of an item that's read. `lost_main` is the place of the last main item that
 // a directive took in since the item before this one was read.
@@ -85,8 +85,7 @@ fn Taxon.eat_attributes(edit self, edit rest: Span, characters: [Character]) {
 pub fn Taxon.drop_ruled_out_dashes(edit self, omitted: Map<Int, Int>) {
   claim keeps_all(old self, self)
   claim every number, attribute in old @attributes {
-    is_dash = attribute.terms.size == 1 and attribute.terms[0].value is :inapplicable
-    @attributes.has(number) == not (is_dash and omitted.has(number))
+    @attributes.has(number) == not (is_only_dash(attribute.terms) and omitted.has(number))
   }
 
   @attributes.retain((number, attribute) => not (omitted.has(number) and attribute.is_lone_dash()))

@@ -13,6 +13,11 @@ pub spec fn names_state(terms: [Term], state: Int) -> Bool {
   any term in terms { term.value is :state(named) and named == state }
 }
 
+// Whether the terms are a lone `-`, with or without a comment.
+pub spec fn is_only_dash(terms: [Term]) -> Bool {
+  terms.size == 1 and terms[0].value is :inapplicable
+}
+
 // Whether `term` ends a range that passes through the state, upward or downward.
 spec fn passes_through(previous: Term, term: Term, state: Int) -> Bool {
   term.joiner is :range
