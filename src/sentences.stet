@@ -105,17 +105,27 @@ fn write_words(edit out: Draft, words: Text) {
   out.say(words)
 }
 
-// A word such as "pH" or "mRNA" stays as it is. So does "β-carotene", since a capital beta would be
-// read as a B, and "n =", since N is another quantity.
+// A symbol keeps its case, since a capital would make it another symbol.
 fn capitalized(text: Str) -> Text {
   var rest = text
   first = rest.next_char() else return ""
   rest_of_word = rest.cut(' ').0.char_list()
   capital = unicode.title_char(first)
-  is_symbol = is_greek(capital) and not rest_of_word.any(is_greek)
-  if is_symbol or is_set_off(text) or rest_of_word.any(c => unicode.is_upper(c)) { return text }
-  "{capital}{rest}"
+  is_symbol =
+    is_lone_greek(capital, rest_of_word) or has_inner_capital(rest_of_word) or is_set_off(text)
+  if is_symbol { text } else { "{capital}{rest}" }
 }
+
+// As in "β-carotene", where a capital beta would be read as a B. It goes by the first letter's
+// capital, so that the micro sign of "µm" counts as Greek.
+fn is_lone_greek(capital: Char, rest_of_word: [Char]) -> Bool {
+  is_greek(capital) and not rest_of_word.any(is_greek)
+}
+
+fn is_greek(c: Char) -> Bool { unicode.script(c) is :greek }
+
+// As in "pH" or "mRNA".
+fn has_inner_capital(rest_of_word: [Char]) -> Bool { rest_of_word.any(c => unicode.is_upper(c)) }
 
 // What shows that the letter before it is a symbol. The second and third are typeset hyphens.
 const after_symbol = ["-", "\u{2010}", "\u{2011}", ",", "/", "=", " ="]
@@ -125,8 +135,6 @@ fn is_set_off(text: Str) -> Bool {
   rest = text[unicode.first_graphemes(text, 1).size..]
   after_symbol.any(punctuation => rest.starts_with(punctuation))
 }
-
-fn is_greek(c: Char) -> Bool { unicode.script(c) is :greek }
 
 fn end_sentence(edit out: Draft) {
   if out.text.bytes.last() is not some('.' | '!' | '?') { out.add(".") }
