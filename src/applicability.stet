@@ -162,7 +162,7 @@ fn has_allowing_state(rule: Rule, known: Attributes) -> Bool {
   attribute.terms.any(term => match term.value {
     :state(state) => rule.allows(state)
     :unknown | :variable => rule.allows_some_state
-    :inapplicable | :measure(_) => false
+    :inapplicable | :measure(_) | :text(_) => false
   })
 }
 

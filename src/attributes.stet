@@ -7,8 +7,8 @@ import ./values { Joiner, Term, Value, fill_ranges, has_no_gaps, spells_out }
 pub type Attribute {
   pub readonly character: Int,
   pub readonly place: Place,
-  pub readonly comment: Text,             // The one before the comma, or a text and its remarks.
-  pub readonly terms: List<Term>,         // Only a text character may have none.
+  pub readonly comment: Text,  // The one before the comma, in parentheses.
+  pub readonly terms: List<Term>,
   pub readonly is_assumed: Bool = false,  // The item doesn't code it itself.
 }
   // No code can make an attribute with a range that isn't filled in.
@@ -43,19 +43,12 @@ pub fn eat(edit rest: Span, characters: [Character]) -> Attribute {
   place = rest.place()
   character = characters[rest.eat_number("character", characters.size) - 1]
   comments = rest.eat_comments()
-  has_values = rest.eat(",")
-  is_text = character.kind is :text and not has_values
-  var comment = comments.prose(if is_text { :text_and_remarks } else { :in_parentheses })
-  terms: List<Term> = if has_values {
-    eat_terms(edit rest, character)
-  } else if character.state_if_bare is some(state) {
-    [Term { value: :state(state), comment: replace(edit comment, "") }]
-  } else if comment.is_empty() {
-    fail rest.expected("a value for character {character.number}")
-  } else if is_text {
-    []
+  (comment, terms): (Text, List<Term>) = if rest.eat(",") {
+    (comments.prose(:in_parentheses), eat_terms(edit rest, character))
   } else {
-    [Term { value: :unknown, comment: replace(edit comment, "") }]
+    term = bare_term(character, comments)
+      else fail rest.expected("a value for character {character.number}")
+    ("", [term])
   }
 
   if not rest.is_at_word_end() {
@@ -63,6 +56,26 @@ pub fn eat(edit rest: Span, characters: [Character]) -> Attribute {
   }
 
   Attribute.new(character.number, place, comment, terms)
+}
+
+// What a character's number stands for when just these comments follow it, if anything.
+fn bare_term(character: Character, comments: Span) -> Term? {
+  if character.kind is :text { return text_term(comments) }
+  comment = comments.prose(:in_parentheses)
+  if character.state_if_bare is some(state) { return Term { value: :state(state), comment } }
+  if comment.is_empty() { none } else { Term { value: :unknown, comment } }
+}
+
+// The first comment that isn't blank is the text, and any others are remarks on it.
+fn text_term(take comments: Span) -> Term? {
+  while comments.eat_comment() is some(comment) {
+    text = comment.prose(:unbracketed)
+    if not text.is_empty() {
+      return Term { value: :text(text), comment: comments.prose(:in_parentheses) }
+    }
+  }
+
+  none
 }
 
 fn eat_terms(edit rest: Span, character: Character) -> List<Term> {

@@ -21,6 +21,7 @@ fn reread(coded: Str) -> Text {
     text.add(match term.value {
       :state(state) => "{state}"
       :measure(measure) => measure.text()
+      :text(words) => "'{words}'"
       :variable => "V"
       :unknown => "U"
       :inapplicable => "-"
@@ -42,7 +43,7 @@ test "a range has the states in between, in its own direction" {
 
 test "punctuation in a comment isn't data" {
   expect reread("1<a, 2>,1<or /2 <&3 -4> 2,1> <b>/4 1,2") == "1(a, 2),1(or /2 (&3 -4) 2,1) (b)/4"
-  expect reread("2<wet/dry, #1 <*rare>>") == "2wet/dry, #1 (*rare)"
+  expect reread("2<wet/dry, #1 <*rare>>") == "2,'wet/dry, #1 (*rare)'"
 }
 
 test "V, U and - are alternatives" {

@@ -11,6 +11,7 @@ spec fn value_phrases(kind: Kind, value: Value) -> [Text] {
     (:state(state), :multistate(states)) if 1 <= state <= states.size => [states[state - 1]]
     (:measure(measure), :integer(units) | :real(units)) => measure.written() + [units]
     (:state(_) | :measure(_), _) => []
+    (:text(text), _) => [text]
     (:variable, _) => ["variable"]
     (:unknown, _) => ["unknown"]
     (:inapplicable, _) => ["not applicable"]
@@ -94,6 +95,7 @@ fn write_value(edit out: Draft, kind: Kind, value: Value) {
       write_words(edit out, units)
     }
     (:state(_) | :measure(_), _) => panic("a value is read by its character's kind")
+    (:text(text), _) => write_words(edit out, text)
     (:variable, _) => write_words(edit out, "variable")
     (:unknown, _) => write_words(edit out, "unknown")
     (:inapplicable, _) => write_words(edit out, "not applicable")

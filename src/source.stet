@@ -154,15 +154,18 @@ pub fn Span.eat_number(edit self, noun: Str, count: Int) -> Int {
 
 pub fn Span.skip_blanks(edit self) { @start += @masked().skip(0, blanks) }
 
+// Eats a comment if one comes next, with the blanks before it.
+pub fn Span.eat_comment(edit self) -> Span? {
+  masked = @masked()
+  if masked.get(masked.skip(0, blanks)) != '<' { return none }
+  @eat_bytes((masked.find('>') else panic("a span holds whole comments")) + 1)
+}
+
 // Eats any comments that come next, with the blanks before each.
 pub fn Span.eat_comments(edit self) -> Span {
-  masked = @masked()
-  var size = 0
-  while masked.get(masked.skip(size, blanks)) == '<' {
-    size += (masked[size..].find('>') else panic("a span holds whole comments")) + 1
-  }
-
-  @eat_bytes(size)
+  start = @start
+  while @eat_comment() is not none {}
+  Span { source: @source, start, end: @start }
 }
 
 pub fn Span.skip_blanks_and_comments(edit self) {
@@ -228,15 +231,11 @@ pub fn Span.eat_phrase(edit self, what: Str) -> Span {
 }
 
 // What to do with the outermost comments. Those nested in them always go in parentheses.
-pub type Comments =
-  | omitted
-  | in_parentheses
-  | unbracketed
-  | text_and_remarks  // The first that isn't blank is unbracketed, and the rest are in parentheses.
+pub type Comments = omitted | in_parentheses | unbracketed
 
 // Returns the words on one line, without any character that a terminal would act on.
 pub fn Span.prose(self, style: Comments) -> Text {
-  var rest = self, prose = "", has_comment = false, was_left_out = false
+  var rest = self, prose = "", was_left_out = false
   loop {
     plain = rest.eat_bytes(rest.masked().find_or_end('<'))
     words = @source.masked.unmasked(plain.start, plain.end)
@@ -255,10 +254,7 @@ pub fn Span.prose(self, style: Comments) -> Text {
       :omitted => {}
       :in_parentheses => prose.add(" ({inside})")
       :unbracketed => prose.add(" {inside}")
-      :text_and_remarks => prose.add(if has_comment { " ({inside})" } else { " {inside}" })
     }
-
-    has_comment = true
   }
 
   printf.replace_control_chars(prose.words().list().join(" "))

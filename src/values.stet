@@ -4,7 +4,7 @@ import ./measures { Measure }
 // How a term follows the one before it: by `/`, `&` or `-`. The first term is an alternative.
 pub type Joiner = alternative | together | range
 
-pub type Value = state(Int) | measure(Measure) | variable | unknown | inapplicable
+pub type Value = state(Int) | measure(Measure) | text(Text) | variable | unknown | inapplicable
 
 // The comment is in parentheses, or is empty.
 pub data Term { joiner: Joiner = :alternative, value: Value, comment: Text = "" }
