@@ -1,6 +1,7 @@
 // Reads one attribute of a taxon, such as `4<when dry>,1-3/5<rarely>`.
 import ./characters { Character }
 import ./measures
+import ./prose
 import ./source { Place, Span }
 import ./values { Joiner, Term, Value, fill_ranges, has_no_gaps, spells_out }
 
@@ -44,7 +45,7 @@ pub fn eat(edit rest: Span, characters: [Character]) -> Attribute {
   character = characters[rest.eat_number("character", characters.size) - 1]
   comments = rest.eat_comments()
   (comment, terms): (Text, List<Term>) = if rest.eat(",") {
-    (comments.prose(:in_parentheses), eat_terms(edit rest, character))
+    (prose.of(comments, :in_parentheses), eat_terms(edit rest, character))
   } else {
     term = bare_term(character, comments)
       else fail rest.expected("a value for character {character.number}")
@@ -61,7 +62,7 @@ pub fn eat(edit rest: Span, characters: [Character]) -> Attribute {
 // What a character's number stands for when just these comments follow it, if anything.
 fn bare_term(character: Character, comments: Span) -> Term? {
   if character.kind is :text { return text_term(comments) }
-  comment = comments.prose(:in_parentheses)
+  comment = prose.of(comments, :in_parentheses)
   if character.state_if_bare is some(state) { return Term { value: :state(state), comment } }
   if comment.is_empty() { none } else { Term { value: :unknown, comment } }
 }
@@ -69,9 +70,9 @@ fn bare_term(character: Character, comments: Span) -> Term? {
 // The first comment that isn't blank is the text, and any others are remarks on it.
 fn text_term(take comments: Span) -> Term? {
   while comments.eat_comment() is some(comment) {
-    text = comment.prose(:unbracketed)
+    text = prose.of(comment, :unbracketed)
     if not text.is_empty() {
-      return Term { value: :text(text), comment: comments.prose(:in_parentheses) }
+      return Term { value: :text(text), comment: prose.of(comments, :in_parentheses) }
     }
   }
 
@@ -84,7 +85,7 @@ fn eat_terms(edit rest: Span, character: Character) -> List<Term> {
     // V, U and - are alternatives of their own, so they can't be joined by `&` or `-`.
     special = if joiner is :alternative { eat_special(edit rest) } else { none }
     value = special else eat_value(edit rest, character)
-    terms.push(Term { joiner, value, comment: rest.eat_comments().prose(:in_parentheses) })
+    terms.push(Term { joiner, value, comment: prose.of(rest.eat_comments(), :in_parentheses) })
     joiner = if rest.eat("/") {
       :alternative
     } else if special is none and rest.eat("&") {

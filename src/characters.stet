@@ -1,7 +1,9 @@
 // The character list: the features that a taxon can have, with their states or units.
-import ./directives { Directive, capitals, entries_of }
+import ./byte_sets { capitals, digits }
+import ./directives { Directive, entries_of }
+import ./prose
 import ./settings { each_setting, eat_numbers }
-import ./source { Span, digits }
+import ./source { Span }
 
 pub data Character {
   number: Int,
@@ -46,7 +48,7 @@ fn read_types(directives: [Directive], count: Size) -> List<Type> {
   var types = List.filled(count, Type.multistate)
   each_setting(directives, :character_types, (edit rest) => {
     numbers = eat_numbers(edit rest, "character", count)
-    rest.expect_mark(",")
+    rest.expect_punctuation(",")
     start = rest
     declared =
       type_of(rest.eat_while(capitals)) else fail start.expected("UM, OM, EUM, EOM, IN, RN or TE")
@@ -60,7 +62,7 @@ fn read_character(take rest: Span, number: Int, declared: Type) -> Character {
   eat_label(edit rest, "character", number)
   feature = rest.eat_phrase("character {number}'s feature")
   full_feature =
-    feature.prose(if feature.is_all_comments() { :unbracketed } else { :in_parentheses })
+    prose.of(feature, if feature.is_all_comments() { :unbracketed } else { :in_parentheses })
   if full_feature.is_empty() { fail feature.problem("character {number} has no feature") }
   kind: Kind = match declared {
     :multistate => :multistate(eat_states(edit rest, number))
@@ -74,7 +76,7 @@ fn read_character(take rest: Span, number: Int, declared: Type) -> Character {
     fail rest.expected("nothing more for {declared.name} character {number}")
   }
 
-  Character { number, feature: feature.prose(:omitted), full_feature, kind }
+  Character { number, feature: prose.of(feature, :omitted), full_feature, kind }
 }
 
 // Eats the `3.` that begins a character or a state.
@@ -97,7 +99,7 @@ fn eat_states(edit rest: Span, number: Int) -> List<Text> {
   while not rest.is_empty() {
     eat_label(edit rest, "state", states.size + 1)
     state = rest.eat_phrase("a state")
-    wording = state.prose(if state.is_all_comments() { :unbracketed } else { :omitted })
+    wording = prose.of(state, if state.is_all_comments() { :unbracketed } else { :omitted })
     if wording.is_empty() { fail state.problem("state {states.size + 1} has no words") }
     states.push(wording)
     rest.skip_blanks_and_comments()
@@ -108,14 +110,14 @@ fn eat_states(edit rest: Span, number: Int) -> List<Text> {
 
 fn eat_units(edit rest: Span, number: Int) -> Text {
   if rest.is_all_comments() { return "" }
-  rest.eat_phrase("the unit of character {number}").prose(:omitted)
+  prose.of(rest.eat_phrase("the unit of character {number}"), :omitted)
 }
 
 // Reads settings such as `3-5,1` and `7,1:2`, where 2 is the state if the character is bare.
 fn read_implicit_values(directives: [Directive], edit characters: List<Character>) {
   each_setting(directives, :implicit_values, (edit rest) => {
     numbers = eat_numbers(edit rest, "character", characters.size)
-    rest.expect_mark(",")
+    rest.expect_punctuation(",")
     states_start = rest
     for number in numbers {
       edit character = characters[number - 1]
@@ -144,7 +146,7 @@ fn check_counts(directives: [Directive], characters: [Character]) {
 
   each_setting(directives, :numbers_of_states, (edit rest) => {
     numbers = eat_numbers(edit rest, "character", characters.size)
-    rest.expect_mark(",")
+    rest.expect_punctuation(",")
     declared = eat_count(edit rest)
     for number in numbers {
       if characters[number - 1].kind is :multistate(states) and states.size != declared {

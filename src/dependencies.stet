@@ -79,11 +79,11 @@ fn eat_setting(edit rest: Span, characters: [Character], is_allowing: Bool) -> L
   controller = rest.eat_number("character", characters.size)
   :multistate(names) = characters[controller - 1].kind
     else fail rest.problem("character {controller} has no states, so it can't control others")
-  rest.expect_mark(",")
+  rest.expect_punctuation(",")
   var states = eat_numbers(edit rest, "state", names.size)
   while rest.eat("/") { states.append(eat_numbers(edit rest, "state", names.size)) }
 
-  rest.expect_mark(":")
+  rest.expect_punctuation(":")
   var dependents = eat_numbers(edit rest, "character", characters.size)
   while rest.eat(":") {
     dependents.append(eat_numbers(edit rest, "character", characters.size))

@@ -1,4 +1,5 @@
 // Splits a file into its directives, such as `*CHARACTER LIST` and the data that follows it.
+import ./byte_sets { capitals }
 import ./source { Source, Span }
 
 // An ignored directive is accepted, but has no bearing on a description.
@@ -47,15 +48,13 @@ fn Directive.next_position(self) -> Position {
   }
 }
 
-pub const capitals = ascii_set_where(c => c is 'A'..='Z')
-
 pub fn read(source: Source) -> List<Directive> {
   var rest = source.span(), directives = List<Directive>()
   rest.skip_blanks_and_comments()
   while not rest.is_empty() {
     if not rest.eat("*") { fail rest.expected("a directive such as *CHARACTER LIST") }
     position = directives.last()?.next_position() else :elsewhere
-    directives.push(read_directive(rest.eat_until_mark('*'), position))
+    directives.push(read_directive(rest.eat_until_leading('*'), position))
   }
 
   directives
@@ -113,7 +112,7 @@ pub fn entries_of(directives: [Directive], name: Name) -> List<Span> {
 pub fn Directive.entries(self) -> List<Span> {
   var rest = @body, found = List<Span>()
   rest.skip_blanks_and_comments()
-  while rest.eat("#") { found.push(rest.eat_until_mark('#')) }
+  while rest.eat("#") { found.push(rest.eat_until_leading('#')) }
 
   if not rest.is_empty() { fail rest.expected("'#' to begin an entry of *{@phrase}") }
   found

@@ -1,4 +1,5 @@
 import ./losses
+import ./prose
 
 // Returns the directives' names and then the warnings, or else the error.
 fn outline(text: Str) -> Text {
@@ -31,7 +32,7 @@ test "data is never skipped silently" {
 test "entries come from every directive of that name, in order" {
   source = Source.new("f", "*ITE DES <x> #a <#b> #c *CHA LIS #d *ITE DES #e")
   found = entries_of(read(source), :item_descriptions)
-  expect found.map(entry => entry.prose(:omitted)).join(" ") == "a c e"
+  expect found.map(entry => prose.of(entry, :omitted)).join(" ") == "a c e"
 }
 
 test "a taxon that follows any ignored directive gets a warning" {

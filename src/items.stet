@@ -1,6 +1,7 @@
 // The items: each taxon's name, and the values that are known for it.
 import ./attributes { Attribute }
 import ./characters { Character }
+import ./prose
 import ./source { Place, Problem, Span }
 import ./values { Term, is_only_dash }
 
@@ -59,7 +60,7 @@ pub fn read(item: Item, characters: [Character], main: Taxon?) -> Taxon {
 
 // A comment in a name is its author, and parentheses would change what that means.
 pub fn eat_taxon_name(edit rest: Span) -> Text {
-  rest.eat_phrase("a taxon's name").prose(:unbracketed)
+  prose.of(rest.eat_phrase("a taxon's name"), :unbracketed)
 }
 
 fn Taxon.eat_attributes(edit self, edit rest: Span, characters: [Character]) {

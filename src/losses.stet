@@ -1,8 +1,10 @@
 // Accounts for the data that's lost in an ignored or skipped directive. Like any other, such a
 // directive runs to the next `*`, and so takes in any attributes and taxa that follow it.
+import ./byte_sets { digits }
 import ./directives { Directive, Position }
 import ./items { eat_taxon_name }
-import ./source { Place, Problem, Span, digits }
+import ./prose
+import ./source { Place, Problem, Span }
 
 pub data Loss {
   warnings: List<Problem> = [],
@@ -25,9 +27,9 @@ pub fn of(directive: Directive) -> Loss {
   if directive.name is none and not is_among_items { return loss }
 
   why = "is part of a *{directive.phrase}, so it isn't read"
-  loss.add_words(rest.eat_until_mark('#'), directive.position, why)
+  loss.add_words(rest.eat_until_leading('#'), directive.position, why)
   if is_among_items {
-    while rest.eat("#") { loss.add_item(rest.eat_until_mark('#'), why) }
+    while rest.eat("#") { loss.add_item(rest.eat_until_leading('#'), why) }
   } else if not rest.is_empty() {
     loss.warnings.push(rest.problem("this '#' {why}"))
   }
@@ -49,7 +51,7 @@ fn Loss.add_words(edit self, take rest: Span, position: Position, why: Str) {
   while not rest.is_empty() {
     word = rest.eat_word()
     if may_be_data(word, position) {
-      @warnings.push(word.problem("'{word.prose(:in_parentheses)}' {why}"))
+      @warnings.push(word.problem("'{prose.of(word, :in_parentheses)}' {why}"))
     }
 
     rest.skip_blanks_and_comments()

@@ -2,6 +2,7 @@
 // exception is a mark for '<' or '>', which is a sign for less or more, and never a bracket.
 part proofs/marks
 
+import ./byte_sets { digits }
 import ./comments { depth, filler }
 
 pub spec fn is_style(word: [u8]) -> Bool {
@@ -97,7 +98,6 @@ pub proof fn styles_change_nothing(before: [u8], style: [u8], after: [u8]) {
 
 // They turn italics and bold on and off, and stand for nothing.
 const styles = [`\i{}`, `\i0{}`, `\b{}`, `\b0{}`]
-const digits = ascii_set("0123456789")
 
 // `size` counts its bytes as it's written.
 data Mark { size: Size, stands_for: Char? }

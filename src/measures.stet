@@ -1,6 +1,7 @@
 // Numeric values, such as `5`, `2-3.5` and `(1-)2-4-6(-9)`.
+import ./byte_sets { digits }
 import ./draft { Draft }
-import ./source { Span, digits }
+import ./source { Span }
 
 // The numbers stay as they were written, since 2.50 says more about precision than 2.5 does.
 pub data Measure {
@@ -23,7 +24,7 @@ pub fn eat(edit rest: Span, is_whole: Bool) -> Measure {
   var measure = Measure { lowest: none, normal: [], highest: none }
   if rest.eat("(") {
     measure.lowest = eat_numeral(edit rest, is_whole)
-    rest.expect_mark("-)")
+    rest.expect_punctuation("-)")
   }
 
   measure.normal.push(eat_numeral(edit rest, is_whole))
@@ -35,7 +36,7 @@ pub fn eat(edit rest: Span, is_whole: Bool) -> Measure {
 
   if rest.eat("(-") {
     measure.highest = eat_numeral(edit rest, is_whole)
-    rest.expect_mark(")")
+    rest.expect_punctuation(")")
   }
 
   numerals = measure.numerals()

@@ -3,6 +3,7 @@ import ./applicability { is_in_order }
 import ./attributes { Attribute }
 import ./characters { Character }
 import ./directives { Directive, entries_of }
+import ./prose
 import ./sentences
 import ./settings
 import ./source { Span }
@@ -70,9 +71,9 @@ pub fn read(directives: [Directive], character_count: Size) -> Plan {
 fn read_heading(take rest: Span, character_count: Size) -> (Int, Text) {
   rest.skip_blanks()
   character = rest.eat_number("character", character_count)
-  rest.expect_mark(".")
+  rest.expect_punctuation(".")
   phrase = rest.eat_phrase("a heading")
-  words = phrase.prose(:omitted)
+  words = prose.of(phrase, :omitted)
   if words.is_empty() {
     fail phrase.problem("character {character}'s heading has no words")
   }

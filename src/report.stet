@@ -7,6 +7,7 @@ import ./data_set { DataSet }
 import ./dependencies
 import ./items { Taxon }
 import ./paragraphs { Plan }
+import ./prose
 import ./source { Problem, Source, Span }
 
 pub data File { name: Text, contents: List<u8> }
@@ -21,8 +22,8 @@ pub data Report {
 // If any names are wanted, they narrow the taxa that the directives choose.
 pub fn describe(files: [File], wanted: [Text] = []) -> Report {
   // No parser sees inside a comment, except as words to print or to quote in an error.
-  claim never uses Masked.unmasked except [Span.prose, Span.expected]
-  claim never uses Masked.parenthesized except [Span.prose]
+  claim never uses Masked.unmasked except [prose.of, Span.expected]
+  claim never uses Masked.parenthesized except [prose.of]
 
   // The brackets in a comment are only looked at to warn of them.
   claim never uses Masked.sign_like_brackets except [Source.bracket_warnings]

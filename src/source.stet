@@ -2,7 +2,7 @@
 //
 // Every decision about syntax is made on the masked text. The words of a comment only leave as
 // prose, or quoted in an error, which a claim on `report.describe` enforces.
-import printf
+import ./byte_sets { blanks, digits }
 import ./comments { Masked, filler, is_balanced, is_inside_comment }
 import ./lines { Lines, line_of }
 import ./marks { Origins }
@@ -75,9 +75,9 @@ fn Source.place_of(self, at: Size) -> Place {
 pub fn Source.span(self) -> Span {
   claim @masked.bytes == result.unread() or @masked.bytes == "\u{feff}".bytes + result.unread()
 
-  var all = Span { source: self, start: 0, end: @masked.bytes.size }
-  _ = all.eat("\u{feff}")
-  all
+  var whole = Span { source: self, start: 0, end: @masked.bytes.size }
+  _ = whole.eat("\u{feff}")
+  whole
 }
 
 // A part of a file, which never begins or ends inside a comment. The `eat` methods move its start.
@@ -109,8 +109,6 @@ pub fn Span.expected(self, what: Str) -> Problem {
   @problem(if word.is_empty() { "expected {what}" } else { "expected {what}, but found '{word}'" })
 }
 
-const blanks = ascii_set_where(c => c.is_space())
-
 fn Span.eat_bytes(edit self, count: Size) -> Span {
   require count <= @end - @start
 
@@ -127,7 +125,7 @@ pub fn Span.eat(edit self, punctuation: Str) -> Bool {
   true
 }
 
-pub fn Span.expect_mark(edit self, punctuation: Str) {
+pub fn Span.expect_punctuation(edit self, punctuation: Str) {
   if not @eat(punctuation) { fail @expected("'{punctuation}'") }
 }
 
@@ -139,8 +137,6 @@ pub fn Span.eat_while(edit self, set: AsciiSet) -> Text {
   eaten = @eat_bytes(@masked().skip(0, set))
   eaten.masked().utf8() else panic("the set has only ASCII")
 }
-
-pub const digits = ascii_set("0123456789")
 
 // Eats the number of one of `count` things, such as characters, which are numbered from 1.
 pub fn Span.eat_number(edit self, noun: Str, count: Int) -> Int {
@@ -179,11 +175,14 @@ pub fn Span.is_all_comments(self) -> Bool {
   rest.is_empty()
 }
 
-// Eats up to the next `mark` that begins a word, or else to the end.
-pub fn Span.eat_until_mark(edit self, mark: u8) -> Span {
+// Eats up to the next word that begins with this punctuation, or else to the end.
+pub fn Span.eat_until_leading(edit self, punctuation: u8) -> Span {
   masked = @masked()
   var size = 0
-  while size < masked.size and not (masked[size] == mark and @begins_word(size)) { size += 1 }
+  while size < masked.size and not (masked[size] == punctuation and @begins_word(size)) {
+    size += 1
+  }
+
   @eat_bytes(size)
 }
 
@@ -230,41 +229,15 @@ pub fn Span.eat_phrase(edit self, what: Str) -> Span {
   fail @problem("{what} has to end with '/' and then a space or a new line")
 }
 
-// What to do with the outermost comments. Those nested in them always go in parentheses.
-pub type Comments = omitted | in_parentheses | unbracketed
-
-// Returns the words on one line, without any character that a terminal would act on.
-pub fn Span.prose(self, style: Comments) -> Text {
-  var rest = self, prose = "", was_left_out = false
-  loop {
-    plain = rest.eat_bytes(rest.masked().find_or_end('<'))
-    words = @source.masked.unmasked(plain.start, plain.end)
-
-    // Leaving a comment out of "leaves <shape>, dry" or "(<mostly> dry)" mustn't leave its space.
-    if begins_with_closing_punctuation(words) { prose.truncate(prose.trim_end().size) }
-    prose.add(if was_left_out and prose.ends_with("(") { words.trim_start() } else { words })
-
-    size = rest.masked().find('>') else break
-    comment = rest.eat_bytes(size + 1)
-    padded = @source.masked.parenthesized(comment.start + 1, comment.end - 1)
-    inside = padded.trim()
-    was_left_out = inside.is_empty() or style is :omitted
-    if inside.is_empty() { continue }
-    match style {
-      :omitted => {}
-      :in_parentheses => prose.add(" ({inside})")
-      :unbracketed => prose.add(" {inside}")
-    }
-  }
-
-  printf.replace_control_chars(prose.words().list().join(" "))
+// Eats up to the next comment, or else to the end, and returns those words.
+pub fn Span.eat_plain_words(edit self) -> Str {
+  plain = @eat_bytes(@masked().find_or_end('<'))
+  @source.masked.unmasked(plain.start, plain.end)
 }
 
-// Whether these words begin with punctuation that has no space before it, unlike the point of ".5".
-fn begins_with_closing_punctuation(words: Str) -> Bool {
-  match words.bytes[..] {
-    ['.', '0'..='9', ..] => false
-    [',' | ';' | ')' | '.' | ':' | '!' | '?', ..] => true
-    else => false
-  }
+// Eats a comment if one comes next, and returns its words. Any that's nested is in parentheses.
+pub fn Span.eat_comment_words(edit self) -> Text? {
+  if @peek() != '<' { return none }
+  comment = @eat_bytes((@masked().find('>') else panic("a span holds whole comments")) + 1)
+  @source.masked.parenthesized(comment.start + 1, comment.end - 1)
 }

@@ -1,19 +1,8 @@
-fn prose_of(text: Str, style: Comments) -> Text { Source.new("f", text).span().prose(style) }
+import ./prose { prose_of }
 
 fn problem_in(contents: [u8]) -> Text {
   _ = Source.new("f", contents) catch problem { return "{problem.place.line}: {problem.message}" }
   "none"
-}
-
-test "comments are dropped, put in parentheses or unbracketed" {
-  text = " leaves <shape <in\n outline>>, when <> dry <a><b>"
-  expect prose_of(text, :omitted) == "leaves, when dry"
-  expect prose_of(text, :in_parentheses) == "leaves (shape (in outline)), when dry (a) (b)"
-  expect prose_of(text, :unbracketed) == "leaves shape (in outline), when dry a b"
-}
-
-test "prose has no byte-order mark, line breaks or terminal escapes" {
-  expect prose_of("\u{feff}é\r\n\tb\u{1b}[2J", :omitted) == "é b\u{fffd}[2J"
 }
 
 test "a file that can't be read as DELTA text is refused, with the line" {
@@ -25,15 +14,15 @@ test "a file that can't be read as DELTA text is refused, with the line" {
 test "only a slash that's outside comments and ends a word ends a phrase" {
   source = Source.new("f", "red and/or <a/ b> blue/ next/<c> last")
   var rest = source.span()
-  expect rest.eat_phrase("it").prose(:omitted) == "red and/or blue"
-  expect rest.eat_phrase("it").prose(:omitted) == "next"
+  expect prose.of(rest.eat_phrase("it"), :omitted) == "red and/or blue"
+  expect prose.of(rest.eat_phrase("it"), :omitted) == "next"
   expect rest.eat_phrase("it") fails Problem { .. }
 }
 
-test "only a mark that's outside comments and begins a word is found" {
+test "only a # that's outside comments and begins a word is found" {
   source = Source.new("f", "a#b <c #d> #e")
   var rest = source.span()
-  expect rest.eat_until_mark('#').prose(:unbracketed) == "a#b c #d"
+  expect prose.of(rest.eat_until_leading('#'), :unbracketed) == "a#b c #d"
   expect rest.eat("#e") and rest.is_empty()
 }
 
@@ -64,7 +53,7 @@ test "a mark for < or > is a sign at any depth, and is no partner for a bracket"
 test "a sign doesn't end a phrase or begin a word, as a bracket does" {
   source = Source.new("f", `a/\u60?b \u62?#c \u62?=5/ #d`)
   var rest = source.span()
-  expect rest.eat_until_mark('#').prose(:omitted) == "a/<b >#c >=5/"
+  expect prose.of(rest.eat_until_leading('#'), :omitted) == "a/<b >#c >=5/"
   rest = source.span()
-  expect rest.eat_phrase("it").prose(:omitted) == "a/<b >#c >=5"
+  expect prose.of(rest.eat_phrase("it"), :omitted) == "a/<b >#c >=5"
 }
