@@ -2,7 +2,7 @@ import ./losses
 import ./prose
 
 // Returns the directives' names and then the warnings, or else the error.
-fn outline(text: Str) -> Text {
+pub fn outline(text: Str) -> Text {
   source = Source.new("f", text)
   found = read(source) catch problem { return "error: {problem.message}" }
   names = found.filter_map(directive => directive.name).map(name => "{name.name}")
@@ -19,39 +19,10 @@ test "a star in a comment isn't a directive" {
   expect outline("<\n*SHOW> *CHARACTER LIST <a <b>\n*ITEM DESCRIPTIONS>") == "character_list"
 }
 
-test "data is never skipped silently" {
-  expect outline("*KEY STATES 1,1/2\n*SHOW hello")
-    == "show; *KEY STATES isn't supported, so it's skipped"
-  expect outline("*COMMENT more taxa\n# Rosa/")
-    == "comment; this '#' is part of a *COMMENT, so it isn't read"
-  expect outline("#1. a/") == "error: expected a directive such as *CHARACTER LIST, but found '#1.'"
-  expect outline("*show")
-    == "error: expected a directive's name in capitals after '*', but found 'show'"
-}
-
 test "entries come from every directive of that name, in order" {
   source = Source.new("f", "*ITE DES <x> #a <#b> #c *CHA LIS #d *ITE DES #e")
   found = entries_of(read(source), :item_descriptions)
   expect found.map(entry => prose.of(entry, :omitted)).join(" ") == "a c e"
-}
-
-test "a taxon that follows any ignored directive gets a warning" {
-  phrase = each("DATA BUFFER SIZE", "MAXIMUM NUMBER OF ITEMS", "MAXIMUM NUMBER OF STATES")
-  expect outline("*{phrase} 20\n# Rosa/")
-    .ends_with("; this '#' is part of a *{phrase}, so it isn't read")
-}
-
-test "ordinary prose in an ignored directive gets no warning" {
-  expect outline("*SHOW Revised July 3, 1996 *CHA TYP 1,RN *COMMENT 2 more at http://a.example/")
-    == "show; character_types; comment"
-  expect outline("*CHA LIS *COMMENT 20 and/or more *ITE DES *COMMENT 3-JUL-96, 2nd try <1,000>")
-    == "character_list; comment; item_descriptions; comment"
-}
-
-test "settings get a warning when their directive's star is hidden in an ignored one" {
-  before_star = each("", "\n\u{feff}", "\n\u{a0}")
-  expect outline("*SHOW done{before_star}*DEP CHA 1,1:2")
-    == "show; '1,1:2' is part of a *SHOW, so it isn't read"
 }
 
 test "a warning names a skipped directive without the first letter of its text" {

@@ -11,6 +11,14 @@ pub const every_part = """
   *INC ITE 1-2
   """
 
+pub const insects = """
+  *CHARACTER LIST
+  #1. wings/ 1. absent/ 2. small/ 3. vestigial/
+  #2. spots/ 1. absent/ 2. present/
+  #3. dots/ 1. red/ 2. black/
+
+  """
+
 // The warning for a typed '>' before a number.
 pub const closes_comment =
   `this '>' closes a comment; if you meant the sign for 'more than', write \u62?`

@@ -80,34 +80,6 @@ test "a reader that goes away ends the tool with 141" with scenarios {
   })
 }
 
-test "taxa are named when a directive takes in all of them" with scenarios {
-  input = "*ITEM DESCRIPTIONS\n*COMMENT my taxa\n# Bee/ 1,1\n# Ant/ 1,2"
-  expect run("chars -", flies, input) == CommandResult {
-    exit_code: 1,
-    stderr: "-:3: warning: the taxon Bee is part of a *COMMENT, so it isn't read\n"
-      + "-:4: warning: the taxon Ant is part of a *COMMENT, so it isn't read\n"
-      + "delta: error: no file has *ITEM DESCRIPTIONS with a taxon in them\n",
-  }
-}
-
-test "the command prints each taxon or a warning at its line, however few are read" with scenarios {
-  directive = each("*COMMENT", "*DATA BUFFER SIZE 2000", "*PRINT WIDTH 70")
-  names = ["Bee", "Ant", "Wasp"]
-  read_count = each(0..=names.size)
-  var input = "*ITEM DESCRIPTIONS"
-  for at, name in names {
-    if at == read_count { input.add(" {directive}") }
-    input.add("\n# {name}/ 1,1")
-  }
-
-  found = run("chars -", flies, input)
-  expect found.exit_code == if read_count == 0 { 1 } else { 0 }
-  for at, name in names {
-    expect found.stdout.contains(name) == (at < read_count)
-    expect found.stderr.contains("-:{at + 2}: warning: the taxon {name} ") == (at >= read_count)
-  }
-}
-
 test "a mistake in choosing the items is an error at its line" with scenarios {
   (input, message) = each(
     ("*INC ITE 1\n2-3", "there's no taxon 3 (they go from 1 to 2)"),
@@ -119,14 +91,6 @@ test "a mistake in choosing the items is an error at its line" with scenarios {
   )
   expect run("chars - items", flies, input)
     == CommandResult { exit_code: 1, stderr: "-:2: error: {message}\n" }
-}
-
-test "a taxon that's lost is named before the error that its number is missing" with scenarios {
-  expect run("chars -", flies, input: "*INC ITE 1\n*ITE DES *COMMENT # Bee/") == CommandResult {
-    exit_code: 1,
-    stderr: "-:2: warning: the taxon Bee is part of a *COMMENT, so it isn't read\n"
-      + "-:1: error: there's no taxon 1 (they go from 1 to 0)\n",
-  }
 }
 
 const bees = "*ITE DES # Apis mellifera <L., 1758>/ # Apisoma/ # Apis/ # Bombus/ *EXC ITE 4"
@@ -323,38 +287,6 @@ test "a number that's no item is an error at its own line" with scenarios {
   }
 }
 
-test "a taxon that's lost after a directive that's read is named" with scenarios {
-  flora = """
-    *ITEM DESCRIPTIONS
-    # Poacites/ 7<fossil>
-    *NUMBER OF CHARACTERS 7
-    *PRINT WIDTH 70
-    # Briza media/ 5,2
-    """
-  expect run("specs chars flora", grasses(flora)) == CommandResult {
-    stdout: "Poacites\n  Culms herbaceous. Distribution: fossil.\n",
-    stderr: "flora:4: warning: *PRINT WIDTH isn't supported, so it's skipped\n"
-      + "flora:4: warning: '70' is part of a *PRINT WIDTH, so it isn't read\n"
-      + "flora:5: warning: the taxon Briza media is part of a *PRINT WIDTH, so it isn't read\n",
-  }
-}
-
-test "a variant of a lost main item prints no description" with scenarios {
-  flora = """
-    *ITEM DESCRIPTIONS
-    # Agrostis canina/ 5,1 6,2
-    *COMMENT checked to here
-    # Poa annua/ 5,2
-    *ITEM DESCRIPTIONS
-    #+ Poa annua (alpine)/ 1,2-8
-    """
-  expect run("specs chars flora", grasses(flora)) == CommandResult {
-    exit_code: 1,
-    stderr: "flora:6: error: the variant Poa annua (alpine) has no main item, since the one at "
-      + "flora:4 is part of a directive that isn't read\n",
-  }
-}
-
 const marked_chars = `
   *CHARACTER TYPES 2,RN 5,TE
   *DEPENDENT CHARACTERS 3,2:4
@@ -439,22 +371,6 @@ test "the NAME of --taxon is taken as typed" with scenarios {
   expect run(`--taxon '\i{}Poa' chars items`, marked) == CommandResult {
     exit_code: 2,
     stderr: `delta: error: no chosen taxon matches '\i{}Poa'` + "\n",
-  }
-}
-
-test "notes cost a variant its main item among the items, but not before them" with scenarios {
-  main_item = "*ITEM DESCRIPTIONS\n# Poa/ 1,1"
-  notes = "*CHARACTER NOTES\n#1. Use mature leaves./"
-  variant = "*ITEM DESCRIPTIONS\n#+ Poa (alpine)/ 1,2"
-  expect run("chars -", marked, [main_item, notes, variant].join("\n")) == CommandResult {
-    exit_code: 1,
-    stderr: "-:6: error: the variant Poa (alpine) has no main item, since the one at -:4 is part "
-      + "of a directive that isn't read\n",
-  }
-
-  expect run("chars -", marked, [notes, main_item, variant].join("\n")) == CommandResult {
-    stdout: "Poa\n  Leaves linear.\n\nPoa (alpine)\n  Leaves ± ovate.\n",
-    stderr: "-:1: warning: *CHARACTER NOTES isn't supported, so it's skipped\n",
   }
 }
 
@@ -745,22 +661,5 @@ test "a declared number of states catches a missing slash" with scenarios {
   expect run("plants", data_file(lines)) == CommandResult {
     exit_code: 1,
     stderr: "plants:3: error: character 1's number of states is 1, not 2\n",
-  }
-}
-
-test "a lost taxon is named before the error that every other is excluded" with scenarios {
-  lines = [
-    "*EXCLUDE ITEMS 1",
-    "*CHARACTER LIST",
-    "#1. petals/ 1. red/ 2. blue/",
-    "*ITEM DESCRIPTIONS",
-    "# Rosa/ 1,1",
-    "*COMMENT checked to here",
-    "# Viola/ 1,2",
-  ]
-  expect run("plants", data_file(lines)) == CommandResult {
-    exit_code: 1,
-    stderr: "plants:7: warning: the taxon Viola is part of a *COMMENT, so it isn't read\n"
-      + "plants:1: error: *EXCLUDE ITEMS leaves no taxon to describe\n",
   }
 }

@@ -1,4 +1,4 @@
-import ./helpers { outcome }
+import ./helpers { insects, outcome }
 
 const plants = """
   *CHARACTER TYPES 3,RN 4,IN 5,TE 7,RN
@@ -46,14 +46,6 @@ test "a number with a bare unit says what was measured" {
     "#A/ 1,9 2,3",
   ) == "A: Pod (length) 9 mm. Pod (width) 3 mm."
 }
-
-const insects = """
-  *CHARACTER LIST
-  #1. wings/ 1. absent/ 2. small/ 3. vestigial/
-  #2. spots/ 1. absent/ 2. present/
-  #3. dots/ 1. red/ 2. black/
-
-  """
 
 const spots_warning =
   "1: A: omitted character 2 'spots', which is coded but is ruled out by character 1 'wings'"
@@ -127,75 +119,8 @@ test "a variant inherits from its main item, and not from another variant" {
   expect outcome(insects, "#+B/") == "error: the variant B has to follow a main item"
 }
 
-test "an attribute that follows a *COMMENT in the middle of an item gets a warning" {
-  expect outcome(insects + "*IMP VAL 1,1", "#A/ 2,2\n*COMMENT checked again\n1,3") == """
-    A: Wings absent. Spots present.
-    3: '1,3' is part of a *COMMENT, so it isn't read
-    """
-}
-
 test "a Greek letter that's a symbol isn't made a capital" {
   expect outcome("*CHA LIS #1. β-carotene/ 1. present/", "#A/ 1,1") == "A: β-carotene present."
-}
-
-test "each taxon that a skipped directive takes in is named at its own line" {
-  items_text = "\n# Volatus varius/ 1,2\n*PRINT WIDTH 70\n# Repens niger/ 1,1\n# Repens albus/ 1,1"
-  expect outcome(insects, items_text) == """
-    Volatus varius: Wings small.
-    3: *PRINT WIDTH isn't supported, so it's skipped
-    3: '70' is part of a *PRINT WIDTH, so it isn't read
-    4: the taxon Repens niger is part of a *PRINT WIDTH, so it isn't read
-    5: the taxon Repens albus is part of a *PRINT WIDTH, so it isn't read
-    """
-}
-
-test "an attribute that a skipped directive takes in gets a warning" {
-  expect outcome(insects, "\n# A/ 1,2\n*PRINT WIDTH 70\n2,2\n*ITEM DESCRIPTIONS\n# B/ 1,1") == """
-    A: Wings small.
-    B: Wings absent.
-    3: *PRINT WIDTH isn't supported, so it's skipped
-    3: '70' is part of a *PRINT WIDTH, so it isn't read
-    4: '2,2' is part of a *PRINT WIDTH, so it isn't read
-    """
-}
-
-test "each taxon that a *COMMENT takes in gets a warning, with its name if it has one" {
-  items_text = "\n# A/ 1,2\n*COMMENT checked to here <not # Dubius/ 1,1>\n"
-    + "# Repens niger/ 1,1\n#+ Repens niger alatus/ 1,2\n#\n"
-  expect outcome(insects, items_text) == """
-    A: Wings small.
-    4: the taxon Repens niger is part of a *COMMENT, so it isn't read
-    5: the taxon Repens niger alatus is part of a *COMMENT, so it isn't read
-    6: this '#' is part of a *COMMENT, so it isn't read
-    """
-}
-
-test "a directive is still among the items after one that's read" {
-  expect outcome(
-    insects,
-    "\n# A/ 1,2\n*NUMBER OF CHARACTERS 3\n*PRINT WIDTH 70\n# Briza media/ 1,1",
-  ) == """
-    A: Wings small.
-    4: *PRINT WIDTH isn't supported, so it's skipped
-    4: '70' is part of a *PRINT WIDTH, so it isn't read
-    5: the taxon Briza media is part of a *PRINT WIDTH, so it isn't read
-    """
-}
-
-test "a directive that isn't among the items doesn't have its entries taken for taxa" {
-  notes = "*CHARACTER NOTES 1,2 #1. a/ #2. b/"
-  skipped = "*CHARACTER NOTES isn't supported, so it's skipped"
-  expect outcome(insects + notes, "#A/") == "A: \n5: {skipped}"
-  expect outcome(insects, "#A/ *CHA LIS *CHA TYP 1,UM {notes}") == "A: \n1: {skipped}"
-  expect outcome(insects + "*COMMENT #4. a/ #5. b/", "#A/")
-    == "A: \n5: this '#' is part of a *COMMENT, so it isn't read"
-
-  // The items of one file don't carry on into the next.
-  found = describe([
-    File { name: "items", contents: concat([insects, "*ITE DES #A/"]) },
-    File { name: "notes", contents: notes.bytes },
-  ])
-  expect found.warnings.map(warning => warning.message) == [skipped]
 }
 
 const wings_then_spots = "*DEP CHA 1,1:2 2,1:3"
