@@ -1,3 +1,4 @@
+import ./helpers { insects, outcome, spots_warning, wings_then_spots }
 import ./source { Place }
 import ./values { Value }
 
@@ -42,4 +43,39 @@ test "an omitted attribute is a contradiction, unless it's a plain -" {
   ]
   selection = select(known, Map.of_pairs([(2, 1), (3, 1)]))
   expect selection.shown == [known[3], known[0]] and selection.contradicted == [known[1]]
+}
+
+test "a character is omitted, with a warning, when every possible state rules it out" {
+  rules = each(
+    "*DEP CHA 1,1/3:2",
+    "*INA CHA 1,1:2 1,3:2",
+    "*APP CHA 1,2:2",
+    "*APP CHA 1,1-2:2 *DEP CHA 1,1:2",
+  )
+  expect outcome(insects + rules, "#A/ 1,1 2,2") == "A: Wings absent.\n{spots_warning}"
+  expect outcome(insects + rules, "#A/ 2,2 1,1/3")
+    == "A: Wings absent or vestigial.\n{spots_warning}"
+  expect outcome(insects + rules, "#A/ 1,1<or /2> 2,2")
+    == "A: Wings absent (or /2).\n{spots_warning}"
+  expect outcome(insects + rules, "#A/ 1,1 2,-") == "A: Wings absent."
+  expect outcome(insects + rules, "#A/ 1,1") == "A: Wings absent."
+}
+
+test "a character is kept if any possible state allows it, even in the middle of a range" {
+  wings = each("1,1-3", "1,3-1", "1,1/2", "1,1&2", "1,V", "1,U", "1,1/U", "1<lost>", "1,2/-", "")
+  expect outcome(insects + "*DEP CHA 1,1/3:2", "#A/ {wings} 2,2").ends_with(" Spots present.")
+}
+
+test "what depends on an omitted character is omitted too" {
+  expect outcome(insects + "*DEP CHA 2,1:3 1,1:2", "#A/ 1,1 2,2\n3,1")
+    == "A: Wings absent.\n{spots_warning}\n"
+      + "2: A: omitted character 3 'dots', which is coded but is ruled out by character 2 'spots'"
+}
+
+test "a comment on a ruled-out - gets a warning, unless it's blank" {
+  list = insects + wings_then_spots
+  remarked = each("2,-<but see Smith>", "2<but see Smith>,-", "2<>,- <> <but see Smith>")
+  expect outcome(list, "#A/ 1,1 {remarked} #+B/ 1,2")
+    == "A: Wings absent.\nB: Wings small.\n{spots_warning}"
+  expect outcome(list, "#A/ 1,1 {each("2,-", "2,-<>", "2< >,-<\n> <>")}") == "A: Wings absent."
 }

@@ -1,4 +1,5 @@
 import ./directives
+import ./helpers { outcome, plants }
 import ./source { Source }
 
 const list = "*CHA TYP 2,TE 3,RN *CHA LIS #1. a/ 1. b/ 2. c/ 3. d/ 4. e/ #2. f/ #3. g/"
@@ -66,4 +67,33 @@ test "mistakes in an attribute are refused" {
   expect reread("1,1,2") == "expected a space after character 1's value, but found ',2'"
   expect reread("1 2") == "expected a value for character 1"
   expect reread("2,1") == "expected text in angle brackets, as in 2<text>, but found '1'"
+}
+
+// A comment that may follow a value, and what it adds to the description.
+table Remark | code: Str         | printed: Str {
+  empty      | "<>"              | ""
+  blank      | ` < \i{}\u10?>`   | ""
+  tight      | "<a>"             | " (a)"
+  spaced     | " < b c. >"       | " (b c.)"
+  next_line  | "\n<d <e>>"       | " (d (e))"
+  taxon      | "\n<# B/ 5<Bog>>" | " (# B/ 5(Bog))"
+}
+
+test "remarks leave any value as it was, and each follows it in parentheses" (
+  remarks: List<Remark>,
+) {
+  coded = remarks.map(remark => remark.code).join("")
+  printed = remarks.map(remark => remark.printed).join("")
+  for value in [
+    "5<Hedges>",
+    "5<> < ><Old <dry> walls>",
+    "5,U",
+    "5<a><b>,-",
+    "1,1-3",
+    "3,2",
+    "4,V",
+  ] {
+    alone = outcome(plants, "#A/ {value}").trim_suffix(".")
+    expect outcome(plants, "#A/ {value}{coded}") == "{alone}{printed}."
+  }
 }

@@ -1,3 +1,4 @@
+import ./helpers { insects, outcome }
 import ./source { Source }
 
 fn characters_in(text: Str) -> List<Character> {
@@ -61,4 +62,17 @@ test "specifications have to agree with the list" {
 test "signs for less and more aren't taken for a comment" {
   expect error_in("*CHA LIS #1. leaves/\n1. <5 mm/\n2. >5 mm/")
     == "2: '<' and '>' mark a comment, so write 'less than' and 'more than' in words"
+}
+
+test "of two settings for a type or an implicit value, the later counts, with no warning" {
+  expect outcome("*CHA TYP 1,TE 1,IN *CHA LIS #1. legs/", "#A/ 1,6") == "A: Legs 6."
+  expect outcome(insects + "*IMP VAL 1-2,1 *IMP VAL 2,2", "#A/")
+    == "A: Wings absent. Spots present."
+}
+
+test "a missing slash between states gets no warning, but a declared count catches it" {
+  list = "*CHA LIS #1. petals/ 1. red 2. blue/"
+  expect outcome(list, "#A/ 1,1") == "A: Petals red 2. blue."
+  expect outcome("{list} *NUM OF STA 1,2", "#A/ 1,1")
+    == "error: character 1's number of states is 1, not 2"
 }

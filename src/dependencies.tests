@@ -1,3 +1,4 @@
+import ./helpers { insects, outcome, plants }
 import ./source { Source }
 
 // The rules begin on line 2.
@@ -61,4 +62,23 @@ test "a setting's lists and ranges are read whole" {
       .map(rule => "{rule.dependent}: {[1, 2, 3].filter(state => not rule.allows(state))}")
       .sorted()
     == ["2: [1, 2, 3]", "3: [1, 3]", "4: [1, 3]"]
+}
+
+test "applicable states add up" {
+  expect outcome(insects + "*APP CHA 1,2:2 1,3:2", "#A/ 1,3 2,2")
+    == "A: Wings vestigial. Spots present."
+  expect outcome(insects + "*APP CHA 1,2:2 1,3:2", "#A/ 1,2 2,2")
+    == "A: Wings small. Spots present."
+}
+
+test "mistakes in a rule are refused" {
+  expect outcome(insects + "*DEP CHA 1,1:2 2,1:3 3,1:1", "#A/")
+    == "error: characters depend on each other in a circle: 1 on 3 on 2 on 1"
+  expect outcome(insects + "*DEP CHA 1,1:1-3", "#A/")
+    == "error: characters depend on each other in a circle: 1 on 1"
+  expect outcome(insects + "*DEP CHA 1,4:2", "#A/")
+    == "error: there's no state 4 (they go from 1 to 3)"
+  expect outcome(insects + "*DEP CHA 1,1", "#A/") == "error: expected ':'"
+  expect outcome(plants + " *DEP CHA 3,1:2", "#A/")
+    == "error: character 3 has no states, so it can't control others"
 }

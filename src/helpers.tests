@@ -11,6 +11,18 @@ pub const every_part = """
   *INC ITE 1-2
   """
 
+pub const plants = """
+  *CHARACTER TYPES 3,RN 4,IN 5,TE 7,RN
+  *CHARACTER LIST
+  #1. petals <color>/ 1. white/ 2. pink <or rose>/ 3. red/ 4. blue/
+  #2. leaves <shape>/ 1. ovate/ 2. linear/
+  #3. leaves <length>/ cm long/
+  #4. stamens <per flower>/
+  #5. <habitat>/
+  #6. <écologie>/ 1. wild/ 2. grown/
+  #7. pH of sap/
+  """
+
 pub const insects = """
   *CHARACTER LIST
   #1. wings/ 1. absent/ 2. small/ 3. vestigial/
@@ -18,6 +30,12 @@ pub const insects = """
   #3. dots/ 1. red/ 2. black/
 
   """
+
+// The warning for a taxon A whose spots are ruled out, and rules that can do that to the insects.
+pub const spots_warning =
+  "1: A: omitted character 2 'spots', which is coded but is ruled out by character 1 'wings'"
+
+pub const wings_then_spots = "*DEP CHA 1,1:2 2,1:3"
 
 // The warning for a typed '>' before a number.
 pub const closes_comment =

@@ -1,5 +1,5 @@
 // Writes a text as an editor might save it, and expects its marks to change no answer.
-import ./helpers { describe_file, every_part }
+import ./helpers { describe_file, every_part, outcome }
 
 // How one character is saved.
 pub table Setting | style: Str | is_coded: Bool {
@@ -66,4 +66,29 @@ test "marks change no answer or error, even for damaged data" (
   cut = Int(start) % chars.size
   text = Text.from_chars(chars[..cut] + chars[min(cut + size % 8, chars.size)..])
   expect whole_answer(editor.save(text)) == whole_answer(text)
+}
+
+test "capitals, shared sentences and a heading's period go by the words without their styles" {
+  list = `*CHA LIS #1. \i{}leaves\i0{}/ 1. flat/ #2. leaves/ 1. red/ *ITE SUB #1. \b{}Habit:\b0{}/`
+  expect outcome(list, `\i{}# Poa/\i0{} 1,\b{}1 2,1`) == "Poa: Habit: Leaves flat; red."
+}
+
+test "what's only italics or bold is the same mistake as a blank" {
+  (list, coded) = each(
+    ("*CHA LIS #1. a/ 1. b/", "#@/"),
+    ("*CHA LIS #1. @/ 1. b/", "#A/"),
+    ("*CHA LIS #1. a/ 1. @/", "#A/"),
+    ("*CHA LIS #1. a/ 1. b/ *ITE SUB #1. @/", "#A/"),
+    ("*CHA TYP 1,TE *CHA LIS #1. a/", "#A/ 1<@>"),
+  )
+  found = outcome(list.replace("@", `\i{} \i0{}`), coded.replace("@", `\b{}\b0{}`))
+  expect found.starts_with("error: ")
+  expect found == outcome(list.replace("@", " "), coded.replace("@", ""))
+}
+
+test "a warning has the cleaned words, and the file's own line" {
+  list = `*DEP CHA 1,1:2 *CHA LIS #1. \u233?pis/ 1. none/ #2. awns/ 1. long/`
+  expect outcome(list, `# Iso\u235?tes/\u10?1,1` + "\n" + `\u13?2,1` + "\n")
+    == "Isoëtes: Épis none.\n2: Isoëtes: omitted character 2 'awns', which is coded but is ruled "
+      + "out by character 1 'épis'"
 }
