@@ -184,26 +184,26 @@ pub spec fn is_in_order(attributes: [Attribute]) -> Bool {
   every at in 1..attributes.size { attributes[at - 1].character <= attributes[at].character }
 }
 
-pub fn select(known: [Attribute], omitted: Map<Int, Int>) -> Selection {
+pub fn select(take known: List<Attribute>, omitted: Map<Int, Int>) -> Selection {
   // Each value is shown once unless it's omitted. One that's omitted is contradicted if it was
   // coded, so neither a value nor a remark vanishes without a warning.
   claim is_permutation(
     result.shown,
-    known.filter(attribute => not omitted.has(attribute.character)),
+    (old known).filter(attribute => not omitted.has(attribute.character)),
   )
   claim is_permutation(
     result.contradicted,
-    known.filter(attribute => omitted.has(attribute.character) and is_coded(attribute)),
+    (old known).filter(attribute => omitted.has(attribute.character) and is_coded(attribute)),
   )
   claim is_in_order(result.shown) and is_in_order(result.contradicted)
 
-  in_order = known.sorted_by(attribute => attribute.character)
-  Selection {
-    shown: in_order.filter(attribute => not omitted.has(attribute.character)),
-    contradicted: in_order.filter(attribute => {
-      omitted.has(attribute.character)
-        and not attribute.is_assumed
-        and (attribute.is_commented() or not attribute.is_lone_dash())
-    }),
-  }
+  known.sort_by(attribute => attribute.character)
+  contradicted = known.filter(attribute => {
+    omitted.has(attribute.character)
+      and not attribute.is_assumed
+      and (attribute.is_commented() or not attribute.is_lone_dash())
+  })
+
+  shown = known.into_filtered(attribute => not omitted.has(attribute.character))
+  Selection { shown, contradicted }
 }

@@ -8,14 +8,16 @@ pub type Comments = omitted | in_parentheses | unbracketed
 
 // Returns the words on one line, without any character that a terminal would act on.
 pub fn of(take rest: Span, style: Comments) -> Text {
+  if rest.is_empty() { return "" }  // Most values have no comment, so this saves time.
   var line: Text = rest.eat_plain_words()
   while rest.eat_comment_words() is some(padded) {
     comment = padded.trim()
     following = rest.eat_plain_words()
-    match if comment.is_empty() { Comments.omitted } else { style } {
-      :omitted => close_gap(edit line, following)
-      :in_parentheses => line.add(" ({comment}){following}")
-      :unbracketed => line.add(" {comment}{following}")
+    if comment.is_empty() or style is :omitted {
+      close_gap(edit line, following)
+    } else {
+      if style is :in_parentheses { line.add(" ({comment})") } else { line.add(" {comment}") }
+      line.add(following)
     }
   }
 
